@@ -1,0 +1,48 @@
+// The numbers that the machine holds, and how they're keyed and printed.
+
+// Wide enough for the sum or the difference of two Amounts.
+pub type Money = Decimal(6)
+
+// What fits in the machine: 12 digits before the point and 6 after.
+pub type Amount = Money where -999_999_999_999.999999 <= it <= 999_999_999_999.999999
+
+// An amount as it's keyed. Its sign comes from the key that follows it.
+pub type Keyed = Amount where it >= 0
+
+pub type Places = Int where 0 <= it <= 6
+
+pub table Unreadable | message: Str {
+  malformed          | "isn't an amount"
+  too_large          | "overflows: it has more than 12 digits before the point"
+  too_fine           | "overflows: it has more than 6 digits after the point"
+}
+
+// Reads digits with an optional point. Commas have to mark thousands, so that 12,50 is never taken
+// for 1250.
+pub fn read(text: Str) -> Keyed {
+  (grouped, after_point) = text.cut('.')
+  whole = grouped.replace(",", "")
+  fraction = after_point else ""
+  digits = whole + fraction
+  if digits.is_empty() or not digits.bytes.all(byte => byte.is_digit()) {
+    fail Unreadable.malformed
+  }
+
+  if grouped != whole and (grouped != whole.with_commas() or whole.starts_with("0")) {
+    fail Unreadable.malformed
+  }
+
+  if fraction.bytes[min(6, fraction.size)..].any(digit => digit != '0') { fail Unreadable.too_fine }
+  value = Money.read("{whole}.{fraction}") else fail Unreadable.too_large
+  Keyed.of(value) else fail Unreadable.too_large
+}
+
+// Prints at least `places` decimals, and more if the value has them.
+pub fn show(value: Money, places: Places) -> Text {
+  var text = value.text().with_commas()
+  for _ in places..6 {
+    if text.ends_with("0") { _ = text.pop() }
+  }
+
+  text.trim_suffix(".")
+}
