@@ -1,0 +1,64 @@
+// The machine's two switches: how many decimals a result keeps, and which way it's rounded.
+import ./amount { Amount, Money, Places }
+
+pub table Direction | key: Str | mode: Round | description: Str {
+  half              | "HALF"   | :half_up    | "round to the nearest, halves away from zero"
+  even              | "EVEN"   | :half_even  | "round to the nearest, halves to even"
+  up                | "UP"     | :up         | "round away from zero"
+  cut               | "CUT"    | :down       | "round toward zero"
+}
+
+pub data Switch { direction: Direction = :half, places: Places = 2 }
+
+// The last decimal that a switch keeps, in millionths.
+pub table step(places: Places) -> Int {
+  0    => 1_000_000
+  1    => 100_000
+  2    => 10_000
+  3    => 1000
+  4    => 100
+  5    => 10
+  else => 1
+}
+
+// A result before it's rounded, as a fraction of millionths.
+pub data Exact { numerator: i128, denominator: Int } where denominator >= 1
+
+// Whether `units` is `numerator / denominator` under the switch. All of them count millionths.
+pub spec fn is_rounded(units: Int, numerator: Int, denominator: Int, switch: Switch) -> Bool {
+  last_digit = 10.power(6 - switch.places)
+  gap = last_digit * denominator
+  excess = units * denominator - numerator
+  outward = if numerator < 0 { -excess } else { excess }
+  units % last_digit == 0 and match switch.direction {
+    :up => 0 <= outward < gap
+    :cut => -gap < outward <= 0
+    :half => -gap < 2 * outward <= gap
+    :even => -gap < 2 * outward < gap
+      or ((2 * outward == gap or 2 * outward == -gap) and units / last_digit % 2 == 0)
+  }
+}
+
+// Returns none if the result doesn't fit in the machine.
+pub fn Switch.round(self, exact: Exact) -> Amount? {
+  claim if result is some(rounded) {
+    is_rounded(rounded.units, exact.numerator, exact.denominator, self)
+  }
+
+  spec surely_fits = 999_999_999_999_000_000 * exact.denominator
+  claim if -surely_fits <= exact.numerator <= surely_fits { result is not none }
+
+  last_digit = step(@places)
+  steps = exact.numerator.div_round(i128(exact.denominator) * last_digit, @direction.mode)
+    else panic("the divisor is positive")
+  spec most_steps = 999_999_999_999_000_000 / last_digit
+  prove most_steps * last_digit == 999_999_999_999_000_000
+  prove if -surely_fits <= exact.numerator <= surely_fits {
+    -most_steps <= steps <= most_steps
+  } by {
+    cases @places
+  }
+
+  units = try Int.of(try steps.checked_mul(last_digit))
+  Amount.of(Money.units(units))
+}
