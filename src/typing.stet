@@ -1,0 +1,124 @@
+// Keystrokes as text, which is how they're typed and how a tape's file keeps them.
+import scan { Scanner }
+import ./amount { Keyed, Places }
+import ./keys { Figure, Key, Posting, Stroke }
+import ./rounding { Direction }
+
+// The line is counted from 1, in the text that was read.
+pub data Mistake { line: Int, message: Text }
+
+data Misread { message: Text }
+
+const blank = ascii_set(" \t\r")
+const in_amount = ascii_set("0123456789.,")
+const in_word = ascii_set_where(byte => byte.is_letter())
+
+// Reads any number of keystrokes to a line. Fails with a Mistake.
+pub fn read(text: Str) -> List<Stroke> {
+  var strokes = List<Stroke>()
+  for at, line in text.trim_prefix("\u{feff}").lines() {
+    strokes += read_line(line) catch e { fail Mistake { line: at + 1, message: e.message } }
+  }
+
+  strokes
+}
+
+// Writes one keystroke to a line, so that a file's lines are numbered as its tape's are.
+pub fn write(strokes: [Stroke]) -> Text {
+  var text = ""
+  for stroke in strokes {
+    note = if stroke.note.is_empty() and stroke.key is not :non_add {
+      ""
+    } else {
+      "# {stroke.note}"
+    }
+
+    text.add("{key_text(stroke.key)} {note}".trim())
+    text.add("\n")
+  }
+
+  text
+}
+
+pub fn key_text(key: Key) -> Text {
+  match key {
+    :post(:above, posting) => posting.key
+    :post(:keyed(value), posting) => "{amount.show(value, 2)} {posting.key}"
+    :subtotal => "S"
+    :total => "T"
+    :direction(direction) => direction.key
+    :places(places) => "D{places}"
+    :non_add => ""
+  }
+}
+
+// A note runs from # to the end of the line, and belongs to the key before it.
+fn read_line(line: Str) -> List<Stroke> {
+  (typed, note) = line.cut('#')
+  if signed_amount(typed) is some(word) {
+    fail Misread { message: "the sign goes after the amount, and not before it as in \"{word}\"" }
+  }
+
+  var scanner = scan.new(typed), strokes = List<Stroke>()
+  scanner.skip_while(blank)
+  while not scanner.is_at_end() {
+    strokes.push(Stroke { key: read_key(edit scanner) })
+    scanner.skip_while(blank)
+  }
+
+  if note is some(words) {
+    if strokes.is_empty() { strokes.push(Stroke { key: :non_add }) }
+    strokes[strokes.size - 1].note = words.trim()
+  }
+
+  strokes
+}
+
+// The machine would read `10+ -3+` as "add 10, subtract it again, add 3", which nobody means.
+fn signed_amount(typed: Str) -> Str? {
+  typed.words().first_where(word => word.bytes is ['+' | '-', next, ..] and in_amount.has(next))
+}
+
+fn read_key(edit scanner: Scanner) -> Key {
+  start = scanner.offset()
+  figure: Figure = if read_amount(edit scanner) is some(value) { :keyed(value) } else { :above }
+  typed = scanner.text_since(start).trim()
+  name = read_name(edit scanner)
+  if Posting.all.first_where(posting => posting.key == name) is some(posting) {
+    return :post(figure, posting)
+  }
+
+  if figure is not :above {
+    fail Misread { message: "\"{typed}\" needs + or - after it" }
+  }
+
+  named_key(name) else fail Misread { message: "there's no key called \"{name}\"" }
+}
+
+fn read_amount(edit scanner: Scanner) -> Keyed? {
+  digits = scanner.eat_while(in_amount)
+  if digits.is_empty() { return none }
+  scanner.skip_while(blank)
+  amount.read(digits) catch e { fail Misread { message: "\"{digits}\" {e.message}" } }
+}
+
+// Reads a word or one other character, in capitals.
+fn read_name(edit scanner: Scanner) -> Text {
+  start = scanner.offset()
+  match scanner.eat_while(in_word) {
+    "" => _ = scanner.next()
+    "D" | "d" => scanner.skip_while(in_amount)
+    else => {}
+  }
+
+  scanner.text_since(start).upper_ascii()
+}
+
+fn named_key(name: Str) -> Key? {
+  match name {
+    "S" => :subtotal
+    "T" => :total
+    _ if name.strip_prefix("D") is some(digit) => :places(try Places.of(try digit.to_int()))
+    else => :direction(try Direction.all.first_where(direction => direction.key == name))
+  }
+}

@@ -1,0 +1,42 @@
+fn tidied(text: Str) -> Text { write(read(text)) }
+
+fn mistake(text: Str) -> Text {
+  _ = read(text) catch e { return "{e.line}: {e.message}" }
+  "no mistake"
+}
+
+test "spaces, case and line ends don't matter" {
+  expect tidied("\u{feff}12.5+3 - s\r\n\n+ cut d0 1,000+T")
+    == "12.50 +\n3.00 -\nS\n+\nCUT\nD0\n1,000.00 +\nT\n"
+}
+
+test "a note belongs to the key before it, or has a line of its own" {
+  expect tidied("# March\n1+ 2+ #taxi #2 \n#") == "# March\n1.00 +\n2.00 + # taxi #2\n#\n"
+}
+
+test "a mistake is named, with its line" {
+  expect mistake("1+\n\n2 S") == `3: "2" needs + or - after it`
+  expect mistake("1+ 2") == `1: "2" needs + or - after it`
+  expect mistake("1 000+") == `1: "1" needs + or - after it`
+  expect mistake("12,50+") == `1: "12,50" isn't an amount`
+  expect mistake("1+ total") == `1: there's no key called "TOTAL"`
+  expect mistake("D7") == `1: there's no key called "D7"`
+  expect mistake("€5+") == `1: there's no key called "€"`
+  expect mistake("10+ -3+") == `1: the sign goes after the amount, and not before it as in "-3+"`
+}
+
+test "every key reads back as it was written" (pressed: List<Key>) {
+  strokes = pressed.map(key => Stroke { key })
+  expect read(write(strokes)) == strokes
+}
+
+test "any note reads back as it was typed" (key: Key, note: Text) {
+  strokes = read("{key_text(key)} #{note.replace("\n", " ")}")
+  expect strokes.size == 1
+  expect read(write(strokes)) == strokes
+}
+
+test "any text is refused, or is kept as it was read" (text: Text) {
+  strokes = read(text) catch _ { return }
+  expect read(write(strokes)) == strokes
+}
