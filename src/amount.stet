@@ -46,3 +46,14 @@ pub fn show(value: Money, places: Places) -> Text {
 
   text.trim_suffix(".")
 }
+
+// Pads a column of printed amounts on the right, so that their points line up when it's set flush
+// right.
+pub fn align_points(edit rows: [List<Text>], column: Size) {
+  widest = rows.map(row => decimals_width(row[column])).max() else return
+  for edit row in rows {
+    row[column].add(" ".repeat(widest - decimals_width(row[column])))
+  }
+}
+
+fn decimals_width(printed: Str) -> Int { printed.size - printed.find_or_end('.') }
