@@ -6,6 +6,7 @@ pub data Stroke { key: Key, note: Text = "" }
 
 pub type Key =
   | post(Figure, Posting)
+  | equals(Calculation)  // Prints a result without posting it.
   | subtotal
   | total
   | direction(Direction)
@@ -17,5 +18,13 @@ pub table Posting | key: Str | sign: Int {
   subtract        | "-"      | -1
 }
 
-// `above` is the last figure that was printed, which a posting key uses if it's pressed by itself.
-pub type Figure = keyed(Keyed) | above
+// Wherever a first amount is left out, the machine uses the last figure that it printed.
+pub type Figure = plain(Keyed?) | calculated(Calculation)
+
+pub type Calculation = binary(Keyed?, Operator, Keyed) | percent_of_sum(Keyed)
+
+pub table Operator | key: Str | suffix: Str {
+  times            | "x"      | ""
+  divided_by       | "/"      | ""
+  times_percent    | "x"      | "%"
+}

@@ -1,7 +1,7 @@
 // The adding machine: its registers, and what each key does to them.
-import ./amount { Amount, Money }
-import ./keys { Figure, Key, Posting }
-import ./rounding { Exact, Switch }
+import ./amount { Amount, Keyed }
+import ./keys { Calculation, Figure, Key, Operator, Posting }
+import ./rounding { Exact, Switch, is_rounded }
 
 pub data Machine {
   sum: Amount = 0,        // of the entries since the last total, and never rounded
@@ -10,18 +10,23 @@ pub data Machine {
   switch: Switch = Switch {},
 }
 
-pub table Fault   | message: Str {
-  sum_overflow    | "overflow: the sum needs more than 12 digits before the point"
-  result_overflow | "overflow: the result needs more than 12 digits before the point"
-  nothing_above   | "there's no figure above this line for it to use"
+pub table Fault    | message: Str {
+  sum_overflow     | "overflow: the sum needs more than 12 digits before the point"
+  result_overflow  | "overflow: the result needs more than 12 digits before the point"
+  nothing_above    | "there's no figure above this line for it to use"
+  no_entries       | "there are no entries to take a percentage of. For the figure above, use x and %"
+  division_by_zero | "division by zero"
 }
+
+// A calculation with its figures filled in.
+pub data Working { left: Amount, operator: Operator, right: Amount }
 
 // Returns the figure that the key prints, if it prints one.
 pub fn Machine.press(edit self, key: Key) -> Amount? {
   claim if fails { self == old self }
 
   // A keyed amount is added to its last digit, and is refused just when the sum wouldn't fit.
-  claim if key is :post(:keyed(keyed), posting) {
+  claim if key is :post(:plain(some(keyed)), posting) {
     spec units = (old @sum).units + keyed.units * posting.sign
     if units.abs() < 10.power(18) { succeeds and @sum.units == units } else { fails }
   }
@@ -32,6 +37,7 @@ pub fn Machine.press(edit self, key: Key) -> Amount? {
       @post(value, posting)
       value
     }
+    :equals(calculation) => @working(calculation).result(@switch)
     :subtotal => @subtotal()
     :total => {
       total = @subtotal()
@@ -55,17 +61,61 @@ pub fn Machine.press(edit self, key: Key) -> Amount? {
 }
 
 pub fn Machine.subtotal(self) -> Amount {
-  @switch.round(Exact { numerator: @sum.units, denominator: 1 }) else fail Fault.result_overflow
+  @switch.round(Exact.of(@sum)) else fail Fault.result_overflow
 }
 
 fn Machine.value_of(self, figure: Figure) -> Amount {
   match figure {
-    :keyed(value) => value
-    :above => @above else fail Fault.nothing_above
+    :plain(keyed) => @keyed_or_above(keyed)
+    :calculated(calculation) => @working(calculation).result(@switch)
+  }
+}
+
+fn Machine.keyed_or_above(self, keyed: Keyed?) -> Amount {
+  if keyed is some(value) { value } else { @above else fail Fault.nothing_above }
+}
+
+pub fn Machine.working(self, calculation: Calculation) -> Working {
+  match calculation {
+    :binary(left, operator, right) => Working { left: @keyed_or_above(left), operator, right }
+    :percent_of_sum(rate) => {
+      // Just after a total, this would be a percentage of zero, which nobody means.
+      if @items == 0 { fail Fault.no_entries }
+      Working { left: @sum, operator: :times_percent, right: rate }
+    }
   }
 }
 
 fn Machine.post(edit self, value: Amount, posting: Posting) {
   @sum = Amount.of(@sum + value * posting.sign) else fail Fault.sum_overflow
   @items += 1
+}
+
+pub fn Working.exact(self) -> Exact {
+  left = i128(@left.units)
+  right = @right.units
+  match @operator {
+    :times => Exact { numerator: left * right, denominator: 1_000_000 }
+    :times_percent => Exact { numerator: left * right, denominator: 100_000_000 }
+    :divided_by => {
+      if right == 0 { fail Fault.division_by_zero }
+      Exact { numerator: left * 1_000_000 * right.sign(), denominator: right.abs() }
+    }
+  }
+}
+
+fn Working.result(self, switch: Switch) -> Amount {
+  // The result is rounded once, from all of its digits.
+  spec left = @left.units
+  spec right = @right.units
+  claim if succeeds {
+    match @operator {
+      :times => is_rounded(result.units, left * right, 1_000_000, switch)
+      :times_percent => is_rounded(result.units, left * right, 100 * 1_000_000, switch)
+      :divided_by if right < 0 => is_rounded(result.units, -left * 1_000_000, -right, switch)
+      :divided_by => is_rounded(result.units, left * 1_000_000, right, switch)
+    }
+  }
+
+  switch.round(@exact()) else fail Fault.result_overflow
 }

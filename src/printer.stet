@@ -1,7 +1,9 @@
 // Prints a tape, with a line number, a figure, a key and an annotation on each line.
 import unicode
 import ./amount
+import ./keys { Calculation }
 import ./machine { Machine }
+import ./rounding { Exact }
 import ./tape { Line, Tape }
 import ./typing
 
@@ -25,24 +27,42 @@ fn untotaled_row(machine: Machine) -> List<Text> {
 }
 
 fn symbol(line: Line) -> Text {
-  if line.stroke.key is :post(_, posting) { posting.key } else { typing.key_text(line.stroke.key) }
+  match line.stroke.key {
+    :post(_, posting) => posting.key
+    :equals(_) => "="
+    else => typing.key_text(line.stroke.key)
+  }
 }
 
 fn explanation(line: Line) -> Text {
   match line.stroke.key {
-    :post(:keyed(_), _) | :non_add => ""
-    :post(:above, _) => "the figure above"
-    :subtotal => sum_explanation("subtotal", line)
-    :total => sum_explanation("total", line)
+    :post(:plain(some(_)), _) | :non_add => ""
+    :post(:plain(none), _) => "the figure above"
+    :post(:calculated(calculation), _) | :equals(calculation) => {
+      working_explanation(calculation, line) catch _ { panic("the machine has worked this out") }
+    }
+    :subtotal => "subtotal of {items(line.before)}{rounded_from(Exact.of(line.before.sum), line)}"
+    :total => "total of {items(line.before)}{rounded_from(Exact.of(line.before.sum), line)}"
     :direction(direction) => direction.description
     :places(places) => "round to {places.with_noun("decimal", "decimals")}"
   }
 }
 
-fn sum_explanation(name: Str, line: Line) -> Text {
-  sum = line.before.sum
-  rounding = if line.figure == sum { "" } else { ", rounded from {amount.show(sum, 0)}" }
-  "{name} of {items(line.before)}{rounding}"
+fn working_explanation(calculation: Calculation, line: Line) -> Text {
+  working = line.before.working(calculation)
+  left = amount.show(working.left, 0)
+  right = amount.show(working.right, 0)
+  steps = match working.operator {
+    :times | :divided_by => "{left} {working.operator.key} {right}"
+    :times_percent => "{right}% of {left}"
+  }
+
+  steps + rounded_from(working.exact(), line)
+}
+
+fn rounded_from(exact: Exact, line: Line) -> Text {
+  figure = line.figure else panic("a result is printed")
+  if exact.equals(figure) { "" } else { ", rounded from {exact.show()}" }
 }
 
 fn items(machine: Machine) -> Text { machine.items.with_noun("item", "items") }

@@ -20,3 +20,15 @@ test "a tape is numbered and annotated, and its points line up" {
 test "a note can't send commands to the terminal" {
   expect not printed("1+ # \u{1b}[2J").contains("\u{1b}")
 }
+
+test "a result shows its working, and says if it was rounded" {
+  expect printed("3x4.25+ 8.25%+ T /7= .01- T x.00001=") == """
+    1  12.75  +  3 x 4.25
+    2   1.05  +  8.25% of 12.75, rounded from 1.051875
+    3  13.80  T  total of 2 items
+    4   1.97  =  13.8 / 7, rounded from 1.971428...
+    5   0.01  -
+    6  -0.01  T  total of 1 item
+    7   0.00  =  -0.01 x 0.00001, rounded from -0.000000...
+    """
+}

@@ -62,3 +62,18 @@ pub fn Switch.round(self, exact: Exact) -> Amount? {
   units = try Int.of(try steps.checked_mul(last_digit))
   Amount.of(Money.units(units))
 }
+
+pub fn Exact.of(value: Amount) -> Exact { Exact { numerator: value.units, denominator: 1 } }
+
+pub fn Exact.equals(self, value: Amount) -> Bool { @numerator == i128(value.units) * @denominator }
+
+// Prints up to six decimals, and then dots if there are more. It has to be near an Amount.
+pub fn Exact.show(self) -> Text {
+  sign = if @numerator < 0 { "-" } else { "" }
+  size = Money.units(Int(@numerator.abs() / @denominator))
+  if @numerator % @denominator == 0 {
+    sign + amount.show(size, 0)
+  } else {
+    "{sign}{amount.show(size, 6)}..."
+  }
+}

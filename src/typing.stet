@@ -1,7 +1,7 @@
 // Keystrokes as text, which is how they're typed and how a tape's file keeps them.
 import scan { Scanner }
 import ./amount { Keyed, Places }
-import ./keys { Figure, Key, Posting, Stroke }
+import ./keys { Calculation, Figure, Key, Posting, Stroke }
 import ./rounding { Direction }
 
 // The line is counted from 1, in the text that was read.
@@ -9,7 +9,6 @@ pub data Mistake { line: Int, message: Text }
 
 data Misread { message: Text }
 
-const blank = ascii_set(" \t\r")
 const in_amount = ascii_set("0123456789.,")
 const in_word = ascii_set_where(byte => byte.is_letter())
 
@@ -42,13 +41,25 @@ pub fn write(strokes: [Stroke]) -> Text {
 
 pub fn key_text(key: Key) -> Text {
   match key {
-    :post(:above, posting) => posting.key
-    :post(:keyed(value), posting) => "{amount.show(value, 2)} {posting.key}"
+    :post(:plain(none), posting) => posting.key
+    :post(:plain(some(value)), posting) => "{amount.show(value, 2)} {posting.key}"
+    :post(:calculated(calculation), posting) => "{calculation_text(calculation)} {posting.key}"
+    :equals(calculation) => "{calculation_text(calculation)} ="
     :subtotal => "S"
     :total => "T"
     :direction(direction) => direction.key
     :places(places) => "D{places}"
     :non_add => ""
+  }
+}
+
+fn calculation_text(calculation: Calculation) -> Text {
+  match calculation {
+    :percent_of_sum(rate) => "{amount.show(rate, 0)}%"
+    :binary(left, operator, right) => {
+      first = left.map(value => "{amount.show(value, 0)} ") else ""
+      "{first}{operator.key} {amount.show(right, 0)}{operator.suffix}"
+    }
   }
 }
 
@@ -60,11 +71,7 @@ fn read_line(line: Str) -> List<Stroke> {
   }
 
   var scanner = scan.new(typed), strokes = List<Stroke>()
-  scanner.skip_while(blank)
-  while not scanner.is_at_end() {
-    strokes.push(Stroke { key: read_key(edit scanner) })
-    scanner.skip_while(blank)
-  }
+  while scanner.skip_to_token() is not none { strokes.push(Stroke { key: read_key(edit scanner) }) }
 
   if note is some(words) {
     if strokes.is_empty() { strokes.push(Stroke { key: :non_add }) }
@@ -81,29 +88,48 @@ fn signed_amount(typed: Str) -> Str? {
 
 fn read_key(edit scanner: Scanner) -> Key {
   start = scanner.offset()
-  figure: Figure = if read_amount(edit scanner) is some(value) { :keyed(value) } else { :above }
+  figure = read_figure(edit scanner)
   typed = scanner.text_since(start).trim()
   name = read_name(edit scanner)
   if Posting.all.first_where(posting => posting.key == name) is some(posting) {
     return :post(figure, posting)
   }
 
-  if figure is not :above {
-    fail Misread { message: "\"{typed}\" needs + or - after it" }
+  match figure {
+    :calculated(calculation) if name == "=" => :equals(calculation)
+    :calculated(_) => fail Misread { message: "\"{typed}\" needs +, - or = after it" }
+    :plain(_) if name == "=" => fail Misread { message: "= ends x, / or %. For a sum, key S or T" }
+    :plain(some(_)) => fail Misread { message: "\"{typed}\" needs + or - after it" }
+    :plain(none) => named_key(name)
+      else fail Misread { message: "there's no key called \"{name}\"" }
+  }
+}
+
+fn read_figure(edit scanner: Scanner) -> Figure {
+  left = read_amount(edit scanner)
+  if left is some(rate) and scanner.eat_token("%") { return :calculated(:percent_of_sum(rate)) }
+  if scanner.eat_token("/") {
+    return :calculated(:binary(left, :divided_by, read_factor(edit scanner, "/")))
   }
 
-  named_key(name) else fail Misread { message: "there's no key called \"{name}\"" }
+  if not (scanner.eat_token("x") or scanner.eat_token("X")) { return :plain(left) }
+  right = read_factor(edit scanner, "x")
+  :calculated(:binary(left, if scanner.eat_token("%") { :times_percent } else { :times }, right))
+}
+
+fn read_factor(edit scanner: Scanner, operator: Str) -> Keyed {
+  read_amount(edit scanner) else fail Misread { message: "{operator} needs an amount after it" }
 }
 
 fn read_amount(edit scanner: Scanner) -> Keyed? {
-  digits = scanner.eat_while(in_amount)
+  digits = scanner.eat_word(in_amount)
   if digits.is_empty() { return none }
-  scanner.skip_while(blank)
   amount.read(digits) catch e { fail Misread { message: "\"{digits}\" {e.message}" } }
 }
 
 // Reads a word or one other character, in capitals.
 fn read_name(edit scanner: Scanner) -> Text {
+  _ = scanner.skip_to_token()
   start = scanner.offset()
   match scanner.eat_while(in_word) {
     "" => _ = scanner.next()

@@ -25,6 +25,13 @@ test "a mistake is named, with its line" {
   expect mistake("10+ -3+") == `1: the sign goes after the amount, and not before it as in "-3+"`
 }
 
+test "a calculation is one keystroke" {
+  expect tidied("3X4.25+ 8 %- x 15 % = 1/3=") == "3 x 4.25 +\n8% -\nx 15% =\n1 / 3 =\n"
+  expect mistake("2x3x4=") == `1: "2x3" needs +, - or = after it`
+  expect mistake("2x+") == "1: x needs an amount after it"
+  expect mistake("12+5=") == "1: = ends x, / or %. For a sum, key S or T"
+}
+
 test "every key reads back as it was written" (pressed: List<Key>) {
   strokes = pressed.map(key => Stroke { key })
   expect read(write(strokes)) == strokes
