@@ -9,13 +9,19 @@ pub type Key =
   | equals(Calculation)  // Prints a result without posting it.
   | subtotal
   | total
+  | recall_memory
+  | clear_memory
   | direction(Direction)
   | places(Places)
   | non_add  // A line that only holds a note.
 
-pub table Posting | key: Str | sign: Int {
-  add             | "+"      | 1
-  subtract        | "-"      | -1
+pub type Register = sum | memory
+
+pub table Posting | key: Str | register: Register | sign: Int {
+  add             | "+"      | :sum               | 1
+  subtract        | "-"      | :sum               | -1
+  memory_add      | "M+"     | :memory            | 1
+  memory_subtract | "M-"     | :memory            | -1
 }
 
 // Wherever a first amount is left out, the machine uses the last figure that it printed.

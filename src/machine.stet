@@ -1,17 +1,19 @@
 // The adding machine: its registers, and what each key does to them.
 import ./amount { Amount, Keyed }
-import ./keys { Calculation, Figure, Key, Operator, Posting }
+import ./keys { Calculation, Figure, Key, Operator, Posting, Register }
 import ./rounding { Exact, Switch, is_rounded }
 
 pub data Machine {
-  sum: Amount = 0,        // of the entries since the last total, and never rounded
-  items: Size = 0,        // how many entries those are
+  sum: Amount = 0,  // of the entries since the last total, and never rounded
+  items: Size = 0,  // how many entries those are
+  memory: Amount = 0,
   above: Amount? = none,  // the last figure that was printed
   switch: Switch = Switch {},
 }
 
 pub table Fault    | message: Str {
   sum_overflow     | "overflow: the sum needs more than 12 digits before the point"
+  memory_overflow  | "overflow: the memory needs more than 12 digits before the point"
   result_overflow  | "overflow: the result needs more than 12 digits before the point"
   nothing_above    | "there's no figure above this line for it to use"
   no_entries       | "there are no entries to take a percentage of. For the figure above, use x and %"
@@ -21,14 +23,18 @@ pub table Fault    | message: Str {
 // A calculation with its figures filled in.
 pub data Working { left: Amount, operator: Operator, right: Amount }
 
+spec fn Machine.held(self, register: Register) -> Int {
+  if register is :sum { @sum.units } else { @memory.units }
+}
+
 // Returns the figure that the key prints, if it prints one.
 pub fn Machine.press(edit self, key: Key) -> Amount? {
   claim if fails { self == old self }
 
-  // A keyed amount is added to its last digit, and is refused just when the sum wouldn't fit.
+  // A keyed amount is added to its last digit, and is refused just when the result wouldn't fit.
   claim if key is :post(:plain(some(keyed)), posting) {
-    spec units = (old @sum).units + keyed.units * posting.sign
-    if units.abs() < 10.power(18) { succeeds and @sum.units == units } else { fails }
+    spec units = (old self).held(posting.register) + keyed.units * posting.sign
+    if units.abs() < 10.power(18) { succeeds and @held(posting.register) == units } else { fails }
   }
 
   printed: Amount? = match key {
@@ -44,6 +50,11 @@ pub fn Machine.press(edit self, key: Key) -> Amount? {
       @sum = 0
       @items = 0
       total
+    }
+    :recall_memory => @memory
+    :clear_memory => {
+      @memory = 0
+      none
     }
     :direction(direction) => {
       @switch.direction = direction
@@ -87,8 +98,14 @@ pub fn Machine.working(self, calculation: Calculation) -> Working {
 }
 
 fn Machine.post(edit self, value: Amount, posting: Posting) {
-  @sum = Amount.of(@sum + value * posting.sign) else fail Fault.sum_overflow
-  @items += 1
+  change = value * posting.sign
+  match posting.register {
+    :sum => {
+      @sum = Amount.of(@sum + change) else fail Fault.sum_overflow
+      @items += 1
+    }
+    :memory => @memory = Amount.of(@memory + change) else fail Fault.memory_overflow
+  }
 }
 
 pub fn Working.exact(self) -> Exact {

@@ -43,6 +43,8 @@ fn explanation(line: Line) -> Text {
     }
     :subtotal => "subtotal of {items(line.before)}{rounded_from(Exact.of(line.before.sum), line)}"
     :total => "total of {items(line.before)}{rounded_from(Exact.of(line.before.sum), line)}"
+    :recall_memory => "memory"
+    :clear_memory => "memory cleared"
     :direction(direction) => direction.description
     :places(places) => "round to {places.with_noun("decimal", "decimals")}"
   }

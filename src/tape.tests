@@ -60,3 +60,12 @@ test "a result that can't be held is refused" {
   expect typed("999999999999/.000001=") fails Jam { fault: :result_overflow, .. }
   expect typed("999999999999x100%=") == [999_999_999_999]
 }
+
+test "memory is kept apart from the sum, and lasts past a total" {
+  expect typed("5+ 2M+ T M+ .5m- MR + T MC MR") == [5, 2, 5, 5, 0.5, 6.5, 6.5, 6.5, 0]
+  expect typed("999999999999M+ 1M+") fails Jam { line: 2, fault: :memory_overflow, .. }
+}
+
+test "memory isn't rounded, so it can hold a rate" {
+  expect typed(".0825M+ MR x200=") == [0.0825, 0.0825, 16.5]
+}

@@ -47,6 +47,8 @@ pub fn key_text(key: Key) -> Text {
     :equals(calculation) => "{calculation_text(calculation)} ="
     :subtotal => "S"
     :total => "T"
+    :recall_memory => "MR"
+    :clear_memory => "MC"
     :direction(direction) => direction.key
     :places(places) => "D{places}"
     :non_add => ""
@@ -133,6 +135,7 @@ fn read_name(edit scanner: Scanner) -> Text {
   start = scanner.offset()
   match scanner.eat_while(in_word) {
     "" => _ = scanner.next()
+    "M" | "m" => _ = scanner.eat("+") or scanner.eat("-")
     "D" | "d" => scanner.skip_while(in_amount)
     else => {}
   }
@@ -144,6 +147,8 @@ fn named_key(name: Str) -> Key? {
   match name {
     "S" => :subtotal
     "T" => :total
+    "MR" => :recall_memory
+    "MC" => :clear_memory
     _ if name.strip_prefix("D") is some(digit) => :places(try Places.of(try digit.to_int()))
     else => :direction(try Direction.all.first_where(direction => direction.key == name))
   }
