@@ -4,39 +4,61 @@ import io
 import system
 import ./keys { Stroke }
 import ./printer
-import ./tape
+import ./tape { Tape }
 import ./typing
 
 // An adding machine with a tape. Put the key after the amount, as in: tape run 12.50+ 3- T
 type Command =
-  | run(keys: List<Text>)  // print a tape without keeping it
+  | run(keys: List<Text>)                  // print a tape without keeping it
+  | add(file: cli.File, keys: List<Text>)  // start a tape, or go on with one
+  | show(file: cli.File)                   // print a tape
 
 Command is cli.Cli
 
+data Refusal { message: Text }
+
 // Reads standard input if the command line has no keys.
 fn read_keys(words: [Text]) -> List<Stroke> {
-  if words.is_empty() {
-    typed = io.read_stdin().into_text() else fail Refusal { message: "the keys aren't UTF-8 text" }
-    return typing.read(typed) catch e { fail Refusal { message: "line {e.line}: {e.message}" } }
-  }
+  if words.is_empty() { return parse("standard input", io.read_stdin()) }
 
   // A note ends with its argument.
   typed = words.map(word => if word.has('#') { "{word}\n" } else { "{word} " }).join("")
   typing.read(typed) catch e { fail Refusal { message: e.message } }
 }
 
-data Refusal { message: Text }
+fn parse(source: Str, contents: [u8]) -> List<Stroke> {
+  text = contents.utf8() else fail Refusal { message: "{source} isn't UTF-8 text" }
+  typing.read(text) catch e {
+    fail Refusal { message: "{source}, line {e.line}: {e.message}" }
+  }
+}
 
-fn run(strokes: [Stroke]) -> tape.Tape {
+fn run(name: Str, strokes: [Stroke]) -> Tape {
   tape.run(strokes) catch jam {
     key = typing.key_text(jam.stroke.key)
-    fail Refusal { message: "tape line {jam.line} ({key}): {jam.fault.message}" }
+    fail Refusal { message: "{name} stops at line {jam.line} ({key}): {jam.fault.message}" }
   }
+}
+
+fn load(file: cli.File) -> Tape { run(file.text(), parse(file.text(), io.read(file.path()))) }
+
+fn add(file: cli.File, added: [Stroke]) -> Text {
+  var printed = ""
+  io.update(file.path(), contents => {
+    earlier = parse(file.text(), contents else [])
+    strokes = earlier + added
+    printed = printer.print(run("not saved: {file.text()}", strokes), earlier.size)
+    typing.write(strokes).into_bytes()
+  })
+
+  printed
 }
 
 fn perform(command: Command) -> Text {
   match command {
-    :run(words) => printer.print(run(read_keys(words)))
+    :run(words) => printer.print(run("the tape", read_keys(words)))
+    :add(file, words) => add(file, read_keys(words))
+    :show(file) => printer.print(load(file))
   }
 }
 

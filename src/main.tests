@@ -1,7 +1,14 @@
 // These tests run the real main on a simulated machine.
-import server/scenarios { CommandResult, run_command, start_command }
+import server/scenarios {
+  CommandResult, check_all_or_nothing, check_concurrent, read_file, run_command, start_command,
+  write_file,
+}
 
-fn with_tool(scene: fn()) { scenarios.run(main, autostart: false, scene) }
+const receipts = "10.00 +\n45.00 + # taxi\nS\n10% +\nT\n"
+
+fn with_tool(scene: fn()) {
+  scenarios.run(main, autostart: false, files: [("a", receipts)], scene)
+}
 
 fn refused(message: Str) -> CommandResult {
   CommandResult { exit_code: 2, stderr: "tape: {message}\n" }
@@ -22,10 +29,11 @@ test "keys come from the command line, or else from standard input" with scenari
 test "a mistake or an overflow prints no tape" with scenarios {
   with_tool(() => {
     expect run_command("run 1+ 2") == refused(`"2" needs + or - after it`)
-    expect run_command("run", input: "1+\nQ") == refused(`line 2: there's no key called "Q"`)
-    expect run_command("run", input: [0xff]) == refused("the keys aren't UTF-8 text")
+    expect run_command("run", input: "1+\nQ")
+      == refused(`standard input, line 2: there's no key called "Q"`)
+    expect run_command("run", input: [0xff]) == refused("standard input isn't UTF-8 text")
     expect run_command("run 999999999999+ 1+") == refused(
-      "tape line 2 (1.00 +): overflow: the sum needs more than 12 digits before the point"
+      "the tape stops at line 2 (1.00 +): overflow: the sum needs more than 12 digits before the point"
     )
   })
 }
@@ -36,4 +44,55 @@ test "lost output isn't a success" with scenarios {
     process.close_output()
     expect process.wait_for_exit(1m) == 3
   })
+}
+
+test "a tape is kept in its file, with its switches and its memory" with scenarios {
+  with_tool(() => {
+    expect run_command("add new CUT 1.999+ M+").exit_code == 0
+    expect run_command("add new MR + T").stdout == """
+      4  1.999  MR  memory
+      5  1.999  +   the figure above
+      6  3.99   T   total of 2 items, rounded from 3.998
+
+      """
+    expect read_file("new") == "CUT\n1.999 +\nM+\nMR\n+\nT\n"
+    expect run_command("show new") == run_command("run CUT 1.999+ M+ MR + T")
+  })
+}
+
+test "a refused addition leaves the file alone" with scenarios {
+  with_tool(() => {
+    expect run_command("add a 1+ 1/0+")
+      == refused("not saved: a stops at line 7 (1 / 0 +): division by zero")
+    expect read_file("a") == receipts
+    expect run_command("add new +").exit_code == 2
+    expect read_file("new") is none
+  })
+}
+
+test "a file that isn't a tape is never overwritten" with scenarios {
+  with_tool(() => {
+    write_file("letter", "\nDear Ann")
+    expect run_command("add letter 1+") == refused(`letter, line 2: there's no key called "DEAR"`)
+    expect read_file("letter") == "\nDear Ann"
+    expect run_command("show missing") == refused(`"missing": no such file or folder`)
+  })
+}
+
+table Concurrent | arguments: Str {
+  add_one        | "add a 1+"
+  add_total      | "add a 2+ T"
+  show           | "show a"
+}
+
+test "two commands at once act as if one ran after the other" (
+  first: Concurrent,
+  second: Concurrent,
+) with scenarios {
+  with_tool(() => check_concurrent(first.arguments, second.arguments))
+}
+
+test "whatever fails, the tape is the old one or the new one" with scenarios {
+  command = each("add a 1+ 2+", "add new 1+")
+  with_tool(() => check_all_or_nothing(command))
 }

@@ -7,9 +7,10 @@ import ./rounding { Exact }
 import ./tape { Line, Tape }
 import ./typing
 
-pub fn print(tape: Tape) -> Text {
+// Leaves out the first `skipped` lines.
+pub fn print(tape: Tape, skipped: Size = 0) -> Text {
   var rows = List<List<Text>>()
-  for at, line in tape.lines { rows.push(row(at + 1, line)) }
+  for at in skipped..tape.lines.size { rows.push(row(at + 1, tape.lines[at])) }
   if tape.machine.items > 0 { rows.push(untotaled_row(tape.machine)) }
   amount.align_points(edit rows, 1)
   unicode.format_table(rows, [:right, :right])
