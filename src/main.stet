@@ -2,6 +2,7 @@
 import cli
 import io
 import system
+import ./correction { Correction }
 import ./keys { Stroke }
 import ./printer
 import ./tape { Tape }
@@ -9,9 +10,13 @@ import ./typing
 
 // An adding machine with a tape. Put the key after the amount, as in: tape run 12.50+ 3- T
 type Command =
-  | run(keys: List<Text>)                  // print a tape without keeping it
-  | add(file: cli.File, keys: List<Text>)  // start a tape, or go on with one
-  | show(file: cli.File)                   // print a tape
+  | run(keys: List<Text>)                                 // print a tape without keeping it
+  | add(file: cli.File, keys: List<Text>)                 // start a tape, or go on with one
+  | show(file: cli.File)                                  // print a tape
+  | correct(file: cli.File, line: Int, keys: List<Text>)  // key a line again, and rerun the rest
+  // put keys above a line, and rerun the rest
+  | insert(file: cli.File, line: Int, keys: List<Text>)
+  | remove(file: cli.File, line: Int)  // take a line out, and rerun the rest
 
 Command is cli.Cli
 
@@ -54,11 +59,36 @@ fn add(file: cli.File, added: [Stroke]) -> Text {
   printed
 }
 
+fn correct(file: cli.File, correction: Correction) -> Text {
+  if correction.change is :replace([]) | :insert([]) {
+    fail Refusal { message: "no keys were given" }
+  }
+
+  var printed = ""
+  io.update(file.path(), contents => {
+    earlier = parse(file.text(), contents else fail io.error(file.path(), :missing))
+    strokes = correction.apply(earlier) catch _ {
+      size = earlier.size.with_noun("line", "lines")
+      fail Refusal { message: "there's no line {correction.line}: {file.text()} has {size}" }
+    }
+
+    printed = printer.print_rerun(run("not saved: {file.text()}", strokes), correction, earlier)
+    typing.write(strokes).into_bytes()
+  })
+
+  printed
+}
+
 fn perform(command: Command) -> Text {
   match command {
     :run(words) => printer.print(run("the tape", read_keys(words)))
     :add(file, words) => add(file, read_keys(words))
     :show(file) => printer.print(load(file))
+    :correct(file, line, words) =>
+      correct(file, Correction { line, change: :replace(read_keys(words)) })
+    :insert(file, line, words) =>
+      correct(file, Correction { line, change: :insert(read_keys(words)) })
+    :remove(file, line) => correct(file, Correction { line, change: :remove })
   }
 }
 

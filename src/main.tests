@@ -79,10 +79,54 @@ test "a file that isn't a tape is never overwritten" with scenarios {
   })
 }
 
+test "a correction reruns what follows, and marks what changed" with scenarios {
+  with_tool(() => {
+    expect run_command("correct a 2 54+").stdout == """
+      Line 2 was: 45.00 + # taxi
+      2  54.00  +  # taxi
+      3  64.00  S  subtotal of 2 items (was 55.00)
+      4   6.40  +  10% of 64 (was 5.50)
+      5  70.40  T  total of 3 items (was 60.50)
+
+      """
+    expect run_command("insert a 5 D0").stdout == """
+      5      D0  round to 0 decimals
+      6  70  T   total of 3 items, rounded from 70.4 (was 70.4)
+
+      """
+    expect run_command("remove a 6").stdout == "Line 6 was: T\n  70.4    sum so far of 3 items\n"
+    expect run_command("show a") == run_command("run 10+ 54+ '#taxi' S 10%+ D0")
+  })
+}
+
+test "a correction that can't be run is refused whole" with scenarios {
+  with_tool(() => {
+    expect run_command("correct a 1 999999999900+") == refused(
+      "not saved: a stops at line 4 (10% +): overflow: the sum needs more than 12 digits before the point"
+    )
+    expect run_command("correct a 6 1+") == refused("there's no line 6: a has 5 lines")
+    expect run_command("correct a 1") == refused("no keys were given")
+    expect read_file("a") == receipts
+    expect run_command("insert missing 1 1+") == refused(`"missing": no such file or folder`)
+  })
+}
+
+test "a file that was edited into a jam can be corrected" with scenarios {
+  with_tool(() => {
+    write_file("a", "1/0+ T")
+    expect run_command("show a") == refused("a stops at line 1 (1 / 0 +): division by zero")
+    expect run_command("correct a 1 1/8+").exit_code == 0
+    expect read_file("a") == "1 / 8 +\nT\n"
+  })
+}
+
 table Concurrent | arguments: Str {
   add_one        | "add a 1+"
   add_total      | "add a 2+ T"
   show           | "show a"
+  correct        | "correct a 1 3+"
+  insert         | "insert a 2 4+"
+  remove         | "remove a 1"
 }
 
 test "two commands at once act as if one ran after the other" (
@@ -93,6 +137,6 @@ test "two commands at once act as if one ran after the other" (
 }
 
 test "whatever fails, the tape is the old one or the new one" with scenarios {
-  command = each("add a 1+ 2+", "add new 1+")
+  command = each("add a 1+ 2+", "add new 1+", "correct a 1 3+", "remove a 1")
   with_tool(() => check_all_or_nothing(command))
 }

@@ -1,25 +1,49 @@
 // Prints a tape, with a line number, a figure, a key and an annotation on each line.
+import printf
 import unicode
-import ./amount
-import ./keys { Calculation }
+import ./amount { Amount }
+import ./correction { Correction }
+import ./keys { Calculation, Stroke }
 import ./machine { Machine }
 import ./rounding { Exact }
-import ./tape { Line, Tape }
+import ./tape { Line, Tape, run }
 import ./typing
 
 // Leaves out the first `skipped` lines.
-pub fn print(tape: Tape, skipped: Size = 0) -> Text {
+pub fn print(tape: Tape, skipped: Size = 0) -> Text { print_from(tape, skipped, _ => none) }
+
+// Prints what a correction took out, and the lines that it reran, marking each figure that changed.
+pub fn print_rerun(tape: Tape, correction: Correction, earlier: [Stroke]) -> Text {
+  start = correction.line - 1
+  heading = if correction.removed() == 0 {
+    ""
+  } else {
+    "Line {correction.line} was: {printf.replace_control_chars(typing.stroke_text(earlier[start]))}\n"
+  }
+
+  // A file that was edited by hand may not have run, and then it has no figures to compare with.
+  before = run(earlier) catch _ { return heading + print(tape, start) }
+  heading + print_from(tape, start, at => before.lines[try correction.earlier_index(at)].figure)
+}
+
+fn print_from(tape: Tape, skipped: Size, earlier_figure: fn(Size) -> Amount?) -> Text {
   var rows = List<List<Text>>()
-  for at in skipped..tape.lines.size { rows.push(row(at + 1, tape.lines[at])) }
+  for at in skipped..tape.lines.size { rows.push(row(at + 1, tape.lines[at], earlier_figure(at))) }
   if tape.machine.items > 0 { rows.push(untotaled_row(tape.machine)) }
   amount.align_points(edit rows, 1)
   unicode.format_table(rows, [:right, :right])
 }
 
-fn row(number: Int, line: Line) -> List<Text> {
-  figure = line.figure.map(value => amount.show(value, line.before.switch.places)) else ""
-  note = if line.stroke.note.is_empty() { "" } else { "# {line.stroke.note}" }
-  ["{number}", figure, symbol(line), "{explanation(line)} {note}".trim()]
+fn row(number: Int, line: Line, earlier_figure: Amount?) -> List<Text> {
+  places = line.before.switch.places
+  figure = line.figure.map(value => amount.show(value, places)) else ""
+  var annotation = explanation(line)
+  if earlier_figure is some(was) and line.figure != was {
+    annotation += " (was {amount.show(was, places)})"
+  }
+
+  if not line.stroke.note.is_empty() { annotation += " # {line.stroke.note}" }
+  ["{number}", figure, symbol(line), annotation.trim()]
 }
 
 fn untotaled_row(machine: Machine) -> List<Text> {

@@ -1,6 +1,4 @@
-import ./tape
-
-fn printed(typed: Str) -> Text { print(tape.run(typing.read(typed))).trim_suffix("\n") }
+fn printed(typed: Str) -> Text { print(run(typing.read(typed))).trim_suffix("\n") }
 
 test "a tape is numbered and annotated, and its points line up" {
   expect printed("# March\n1200+ #rent\n+ .125- S CUT D0 T 5+") == """

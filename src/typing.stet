@@ -24,19 +24,13 @@ pub fn read(text: Str) -> List<Stroke> {
 
 // Writes one keystroke to a line, so that a file's lines are numbered as its tape's are.
 pub fn write(strokes: [Stroke]) -> Text {
-  var text = ""
-  for stroke in strokes {
-    note = if stroke.note.is_empty() and stroke.key is not :non_add {
-      ""
-    } else {
-      "# {stroke.note}"
-    }
+  strokes.map(stroke => "{stroke_text(stroke)}\n").join("")
+}
 
-    text.add("{key_text(stroke.key)} {note}".trim())
-    text.add("\n")
-  }
-
-  text
+pub fn stroke_text(stroke: Stroke) -> Text {
+  key = key_text(stroke.key)
+  if stroke.note.is_empty() and stroke.key is not :non_add { return key }
+  "{key} # {stroke.note}".trim()
 }
 
 pub fn key_text(key: Key) -> Text {

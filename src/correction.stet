@@ -1,0 +1,52 @@
+// Changes to a tape's keystrokes. Lines are counted from 1.
+import ./keys { Stroke }
+
+pub type Change = replace(List<Stroke>) | insert(List<Stroke>) | remove
+
+pub data Correction { line: Int, change: Change }
+
+pub data NoSuchLine {}
+
+pub fn Correction.apply(self, strokes: [Stroke]) -> List<Stroke> {
+  claim succeeds == (1 <= @line <= strokes.size + if @change is :insert(_) { 1 } else { 0 })
+
+  // The lines above and the lines below are left alone.
+  claim if succeeds {
+    spec above = strokes[..@line - 1]
+    match @change {
+      :insert(keyed) => result == above + keyed + strokes[@line - 1..]
+      :remove => result == above + strokes[@line..]
+      :replace(keyed) => result[..@line - 1] == above
+        and result[@line - 1..][..keyed.size].map(stroke => stroke.key)
+          == keyed.map(stroke => stroke.key)
+        and result[@line - 1 + keyed.size..] == strokes[@line..]
+    }
+  }
+
+  if @line < 1 or @line - 1 + @removed() > strokes.size { fail NoSuchLine {} }
+  at = @line - 1
+  keyed: List<Stroke> = match @change {
+    :replace(keyed) => with_note(keyed, strokes[at].note)
+    :insert(keyed) => keyed
+    :remove => []
+  }
+
+  strokes[..at] + keyed + strokes[at + @removed()..]
+}
+
+pub fn Correction.removed(self) -> Size {
+  if @change is :insert(_) { 0 } else { 1 }
+}
+
+// Where a line of the corrected tape was before, or none if it's new. Both count from 0.
+pub fn Correction.earlier_index(self, at: Size) -> Int? {
+  added = if @change is :replace(keyed) | :insert(keyed) { keyed.size } else { 0 }
+  start = @line - 1
+  if at < start { at } else if at < start + added { none } else { at - added + @removed() }
+}
+
+// Correcting an amount shouldn't lose the note that says which receipt it is.
+fn with_note(take keyed: List<Stroke>, note: Str) -> List<Stroke> {
+  if not keyed.is_empty() and keyed.all(stroke => stroke.note.is_empty()) { keyed[0].note = note }
+  keyed
+}
