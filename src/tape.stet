@@ -9,6 +9,9 @@ pub data Line { stroke: Stroke, figure: Amount?, before: Machine }
 
 pub type Tape { pub readonly lines: List<Line> = [], pub readonly machine: Machine = Machine {} }
   claim every at in 0..@lines.size { sums_up(@lines[at], @lines[..at]) }
+  claim every at in 0..@lines.size {
+    @lines[at].before.sum.units == entries_since_total(@lines[..at])
+  }
   claim @machine.sum.units == entries_since_total(@lines)
   claim @machine.switch == switch_after(@lines)
 
@@ -26,7 +29,7 @@ spec fn sums_up(line: Line, above: [Line]) -> Bool {
 }
 
 // What a reader gets by adding up the printed figures, in millionths.
-spec fn entries_since_total(lines: [Line]) -> Int {
+pub spec fn entries_since_total(lines: [Line]) -> Int {
   last = lines.last() else return 0
   earlier = entries_since_total(lines[..lines.size - 1])
   match (last.stroke.key, last.figure) {
@@ -37,7 +40,7 @@ spec fn entries_since_total(lines: [Line]) -> Int {
   }
 }
 
-spec fn switch_after(lines: [Line]) -> Switch {
+pub spec fn switch_after(lines: [Line]) -> Switch {
   last = lines.last() else return Switch { direction: :half, places: 2 }
   earlier = switch_after(lines[..lines.size - 1])
   match last.stroke.key {

@@ -1,0 +1,16 @@
+import ./typing
+
+fn piles_of(typed: Str) -> List<Pile> { split(tape.run(typing.read(typed))) }
+
+test "each total ends a pile, and what's left over is one too" {
+  piles = piles_of("T 1+ 9M+ 2x2= S 3- T T UP .001+")
+  expect piles.map(pile => pile.entries.map(entry => (entry.line, entry.amount)))
+    == [[(2, 1), (6, -3)], [(10, 0.001)]]
+  expect piles.map(pile => (pile.total, pile.rounding)) == [(-2, 0), (0.01, 0.009)]
+  expect merge(piles).total == -1.99
+}
+
+test "a total that doesn't fit is refused" {
+  expect piles_of("999999999999.999+") fails TotalOverflow {}
+  expect merge(piles_of("999999999999+ T 1+ T")) fails TotalOverflow {}
+}
