@@ -1,5 +1,5 @@
 // Divides a tape into the piles of entries that its totals add up.
-import ./amount { Amount, Money }
+import ./amount { Amount }
 import ./keys { Key }
 import ./rounding { is_rounded }
 import ./tape { Line, Tape, entries_since_total, switch_after }
@@ -10,7 +10,7 @@ pub data Entry { line: Int, key: Key, amount: Amount }
 // `rounding` is what the switch added to the entries to make the total.
 pub type Pile {
   pub readonly entries: List<Entry> = [],
-  pub readonly rounding: Money = 0,
+  pub readonly rounding: Amount = 0,
   pub readonly total: Amount = 0,
 }
   claim @entries.sum(entry => entry.amount.units) + @rounding.units == @total.units
@@ -78,7 +78,7 @@ pub fn merge(piles: [Pile]) -> Pile {
     result.rounding.units == piles.sum(pile => pile.rounding.units)
   }
 
-  var entries = List<Entry>(), rounding: Money = 0, total: Amount = 0
+  var entries = List<Entry>(), rounding: Amount = 0, total: Amount = 0
   for pile in piles {
     invariant entries.sum(entry => entry.amount.units) + rounding.units == total.units
 

@@ -1,0 +1,128 @@
+// Accounts for the difference between two tapes, which is the second total less the first.
+import ./alignment
+import ./amount { Amount, Money }
+import ./piles { Entry, Pile, is_total_of }
+import ./tape { Tape }
+
+pub type Row =
+  | pair(Entry, Entry)
+  | only_first(Entry)
+  | only_second(Entry)
+  | rounding(Amount, Amount)
+
+pub fn Row.difference(self) -> Money {
+  match self {
+    :pair(first, second) => second.amount - first.amount
+    :only_first(entry) => -entry.amount
+    :only_second(entry) => entry.amount
+    :rounding(first, second) => second - first
+  }
+}
+
+pub fn Row.is_discrepancy(self) -> Bool {
+  if self is :pair(_, _) | :rounding(_, _) { @difference() != 0 } else { true }
+}
+
+// Two piles, side by side.
+pub type Section {
+  pub readonly first: Pile,
+  pub readonly second: Pile,
+  pub readonly rows: List<Row>,
+}
+  claim explained(@rows) == @second.total.units - @first.total.units
+
+pub data Comparison { first_total: Amount, second_total: Amount, sections: List<Section> }
+
+// What the discrepancies among these rows add up to, in millionths.
+spec fn explained(rows: [Row]) -> Int {
+  rows.sum(row => if row.is_discrepancy() { row.difference().units } else { 0 })
+}
+
+// Goes pile by pile if the tapes have the same number of them, so that a receipt in the wrong pile
+// is noticed.
+pub fn compare(first: Tape, second: Tape) -> Comparison {
+  claim if succeeds {
+    is_total_of(result.first_total.units, first) and is_total_of(result.second_total.units, second)
+  }
+
+  claim if succeeds {
+    result.sections.sum(section => explained(section.rows))
+      == result.second_total.units - result.first_total.units
+  }
+
+  first_piles = piles.split(first)
+  second_piles = piles.split(second)
+  first_whole = piles.merge(first_piles)
+  second_whole = piles.merge(second_piles)
+  first_total = first_whole.total
+  second_total = second_whole.total
+  if first_piles.size != second_piles.size {
+    return Comparison {
+      first_total,
+      second_total,
+      sections: [side_by_side(first_whole, second_whole)],
+    }
+  }
+
+  var sections = List<Section>()
+  for at in 0..first_piles.size {
+    invariant sections.sum(section => explained(section.rows))
+      == second_piles[..at].sum(pile => pile.total.units)
+        - first_piles[..at].sum(pile => pile.total.units)
+
+    sections.push(side_by_side(first_piles[at], second_piles[at]))
+  }
+
+  Comparison { first_total, second_total, sections }
+}
+
+fn side_by_side(take first: Pile, take second: Pile) -> Section {
+  partners = alignment.partners(first.entries, second.entries)
+  var rows = make_rows(first.entries, second.entries, partners)
+  put_in_order(edit rows)
+  rows.push(:rounding(first.rounding, second.rounding))
+  Section { first, second, rows }
+}
+
+// Whatever partners were proposed, each entry goes into one row.
+fn make_rows(first: [Entry], second: [Entry], partners: [Size?]) -> List<Row> {
+  claim explained(result)
+    == second.sum(entry => entry.amount.units) - first.sum(entry => entry.amount.units)
+
+  var rows = List<Row>(), unpaired: List<Entry?> = second.map(entry => some(entry))
+  for at, entry in first {
+    invariant explained(rows) + unpaired.sum(left => units_of(left))
+      == second.sum(each => each.amount.units) - first[..at].sum(each => each.amount.units)
+
+    partner = if partners[at] is some(other) { unpaired[other].take() } else { none }
+    rows.push(if partner is some(other) { :pair(entry, other) } else { :only_first(entry) })
+  }
+
+  spec paired = explained(rows)
+  for at, left in unpaired {
+    invariant explained(rows) == paired + unpaired[..at].sum(each => units_of(each))
+
+    if left is some(entry) { rows.push(:only_second(entry)) }
+  }
+
+  rows
+}
+
+spec fn units_of(entry: Entry?) -> Int {
+  if entry is some(known) { known.amount.units } else { 0 }
+}
+
+// Follows the first tape. An entry that's only on the second goes after the one above it there.
+fn put_in_order(edit rows: List<Row>) {
+  claim explained(rows) == explained(old rows)
+
+  pairs = rows
+    .filter_map(row => if row is :pair(first, second) { (second.line, first.line) } else { none })
+    .sorted()
+  rows.sort_by_int(row => match row {
+    :pair(entry, _) | :only_first(entry) => entry.line
+    :only_second(entry) =>
+      pairs.get(pairs.partition_point(pair => pair.0 < entry.line) - 1)?.1 else 0
+    :rounding(_, _) => Int.max_value()
+  })
+}

@@ -1,0 +1,77 @@
+import random
+import ./keys { Stroke }
+import ./rounding { Direction }
+import ./typing
+
+fn compare_typed(first: Str, second: Str) -> Comparison {
+  compare(tape.run(typing.read(first)), tape.run(typing.read(second)))
+}
+
+fn differences(comparison: Comparison) -> List<List<Money>> {
+  comparison.sections.map(
+    section => section.rows.filter(row => row.is_discrepancy()).map(row => row.difference())
+  )
+}
+
+test "discrepancies are listed in the order of the tapes" {
+  expect differences(compare_typed("1+ 2+ 45+ 3+ 8- T", "7+ 1+ 6+ 2+ 54+ 3+ T")) == [[7, 6, 9, 8]]
+  expect differences(compare_typed("0+ 1+", "1+")) == [[0]]
+}
+
+test "rounding is a discrepancy of its own" {
+  expect differences(compare_typed("1.005+ T", "CUT 1.005+ T")) == [[-0.01]]
+}
+
+test "a receipt in the wrong pile is noticed, unless the piles can't be matched up" {
+  expect differences(compare_typed("1+ 2+ T 3+ T", "1+ T 2+ 3+ T")) == [[-2], [2]]
+  expect differences(compare_typed("1+ 2+ T 3+ T", "1+ 2+ 3+ T")) == [[]]
+}
+
+// These few amounts are often equal, or one slip apart.
+table Receipt | keys: Str {
+  plain       | "45+"
+  swapped     | "54+"
+  slipped     | "4.5+"
+  credit      | "45-"
+  fine        | ".005+"
+  zero        | "0+"
+  product     | "1.5x3+"
+}
+
+type Step = receipt(Receipt) | total | switch(Direction)
+
+fn typed_steps(steps: [Step]) -> Text {
+  steps
+    .map(step => match step {
+      :receipt(receipt) => receipt.keys
+      :total => "T"
+      :switch(direction) => direction.key
+    })
+    .join(" ")
+}
+
+test "every entry is in just one row, and the rows add up" (first: List<Step>, second: List<Step>) {
+  comparison = compare_typed(typed_steps(first), typed_steps(second))
+  for section in comparison.sections {
+    expect section.rows.filter_map(row => if row is :pair(entry, _) | :only_first(entry) {
+      entry
+    } else {
+      none
+    }) == section.first.entries
+
+    expect section.rows
+        .filter_map(row => if row is :pair(_, entry) | :only_second(entry) { entry } else { none })
+        .sorted_by(entry => entry.line)
+      == section.second.entries
+  }
+
+  expect differences(comparison).sum(listed => listed.sum())
+    == comparison.second_total - comparison.first_total
+}
+
+test "the same receipts in another order are no discrepancy" (receipts: List<Receipt>, seed: u64) {
+  var shuffled = receipts.map(receipt => receipt.keys), rng = random.new(seed)
+  in_order = shuffled.join(" ")
+  rng.shuffle(edit shuffled)
+  expect differences(compare_typed(in_order, shuffled.join(" "))).all(listed => listed.is_empty())
+}
