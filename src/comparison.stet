@@ -33,6 +33,10 @@ pub type Section {
 
 pub data Comparison { first_total: Amount, second_total: Amount, sections: List<Section> }
 
+pub fn Comparison.discrepancy_count(self) -> Int {
+  @sections.sum(section => section.rows.count(row => row.is_discrepancy()))
+}
+
 // What the discrepancies among these rows add up to, in millionths.
 spec fn explained(rows: [Row]) -> Int {
   rows.sum(row => if row.is_discrepancy() { row.difference().units } else { 0 })

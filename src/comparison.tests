@@ -1,5 +1,4 @@
 import random
-import ./keys { Stroke }
 import ./rounding { Direction }
 import ./typing
 

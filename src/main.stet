@@ -2,9 +2,11 @@
 import cli
 import io
 import system
+import ./comparison
 import ./correction { Correction }
 import ./keys { Stroke }
 import ./printer
+import ./report { Named }
 import ./tape { Tape }
 import ./typing
 
@@ -16,9 +18,17 @@ type Command =
   | correct(file: cli.File, line: Int, keys: List<Text>)  // key a line again, and rerun the rest
   // put keys above a line, and rerun the rest
   | insert(file: cli.File, line: Int, keys: List<Text>)
-  | remove(file: cli.File, line: Int)  // take a line out, and rerun the rest
+  | remove(file: cli.File, line: Int)                  // take a line out, and rerun the rest
+  | compare(a: cli.File, b: cli.File, CompareOptions)  // find why two tapes disagree
+
+data CompareOptions {
+  all: Bool,  // show the entries that agree too
+}
 
 Command is cli.Cli
+CompareOptions is cli.Cli
+
+data Outcome { printed: Text, exit_code: u8 = 0 }
 
 data Refusal { message: Text }
 
@@ -79,8 +89,26 @@ fn correct(file: cli.File, correction: Correction) -> Text {
   printed
 }
 
-fn perform(command: Command) -> Text {
-  match command {
+fn compare(first_file: cli.File, second_file: cli.File, options: CompareOptions) -> Outcome {
+  first = load(first_file)
+  second = load(second_file)
+  found = comparison.compare(first, second) catch _ {
+    fail Refusal { message: "overflow: a tape's total needs more than 12 digits before the point" }
+  }
+
+  Outcome {
+    printed: report.print(
+      found,
+      Named { name: first_file.text(), tape: first },
+      Named { name: second_file.text(), tape: second },
+      options.all,
+    ),
+    exit_code: if found.discrepancy_count() == 0 { 0 } else { 1 },
+  }
+}
+
+fn perform(command: Command) -> Outcome {
+  printed = match command {
     :run(words) => printer.print(run("the tape", read_keys(words)))
     :add(file, words) => add(file, read_keys(words))
     :show(file) => printer.print(load(file))
@@ -89,18 +117,24 @@ fn perform(command: Command) -> Text {
     :insert(file, line, words) =>
       correct(file, Correction { line, change: :insert(read_keys(words)) })
     :remove(file, line) => correct(file, Correction { line, change: :remove })
+    :compare(first, second, options) => return compare(first, second, options)
   }
+
+  Outcome { printed }
 }
 
 fn main() -> u8 {
   command = cli.read<Command>("tape") catch e { return cli.report(e) }
-  output = perform(command) catch e {
+  outcome = perform(command) catch e {
     return match e {
       Refusal(refusal) => io.report(2, "tape: {system.unquoted_line(refusal.message)}")
       io.Error(error) => io.report(2, "tape: {error}")
     }
   }
 
-  io.write_stdout(output) catch e { return io.report(3, "tape: done, but not printed: {e}") }
-  0
+  io.write_stdout(outcome.printed) catch e {
+    return io.report(3, "tape: done, but not printed: {e}")
+  }
+
+  outcome.exit_code
 }

@@ -120,6 +120,20 @@ test "a file that was edited into a jam can be corrected" with scenarios {
   })
 }
 
+test "compare exits with 1 until the tapes agree" with scenarios {
+  with_tool(() => {
+    write_file("b", "54+ 10+ 10%+ T")
+    differing = run_command("compare a b")
+    expect differing.exit_code == 1 and differing.stdout.contains("+9.00  swapped digits # taxi")
+    expect run_command("correct b 1 45+").exit_code == 0
+    agreeing = run_command("compare a b --all")
+    expect agreeing.exit_code == 0 and agreeing.stdout.contains("45.00")
+    write_file("b", "999999999999+ T 1+ T")
+    expect run_command("compare a b")
+      == refused("overflow: a tape's total needs more than 12 digits before the point")
+  })
+}
+
 table Concurrent | arguments: Str {
   add_one        | "add a 1+"
   add_total      | "add a 2+ T"

@@ -1,0 +1,127 @@
+// Prints a comparison, and names the likely cause of each discrepancy.
+import printf
+import unicode
+import ./amount { Amount, Money }
+import ./comparison { Comparison, Row, Section }
+import ./piles { Entry }
+import ./slips
+import ./tape { Tape }
+
+pub data Named { name: Str, tape: read Tape }
+
+// Lists the discrepancies, and with `shows_all` the entries that agree too.
+pub fn print(comparison: Comparison, first: Named, second: Named, shows_all: Bool) -> Text {
+  var table: List<List<Text>> = [["Line", "A", "Line", "B", "B - A"]]
+  for at, section in comparison.sections {
+    paired = paired_lines(section)
+    listed = section.rows.filter(row => row.is_discrepancy() or (shows_all and row is :pair(_, _)))
+    for row in listed {
+      remark = "{cause(row, section, paired)} {notes(row, first.tape, second.tape)}".trim()
+      table.push(figures(row) + [remark])
+    }
+
+    if comparison.sections.size > 1 and not listed.is_empty() {
+      table.push(totals("Pile {at + 1}", section.first.total, section.second.total))
+    }
+  }
+
+  table.push(totals("Total", comparison.first_total, comparison.second_total))
+  for column in [1, 3, 4] { amount.align_points(edit table, column) }
+  names =
+    "A: {printf.replace_control_chars(first.name)}\nB: {printf.replace_control_chars(second.name)}"
+  padded = unicode.format_table(table, [:right, :right, :right, :right, :right])
+  lines = padded.lines().map(line => line.trim_end()).join("\n")
+  "{names}\n\n{lines}\n\n{verdict(comparison)}\n"
+}
+
+fn verdict(comparison: Comparison) -> Text {
+  count = comparison.discrepancy_count()
+  if count == 0 { return "The tapes agree." }
+  difference = signed(comparison.second_total - comparison.first_total)
+  "{count.with_noun("discrepancy", "discrepancies")}, for a difference of {difference}."
+}
+
+fn figures(row: Row) -> List<Text> {
+  sides: List<Text> = match row {
+    :pair(first, second) => cells(first) + cells(second)
+    :only_first(entry) => cells(entry) + ["", ""]
+    :only_second(entry) => ["", "", "{entry.line}", amount.show(entry.amount, 2)]
+    :rounding(first, second) => ["", signed(first), "", signed(second)]
+  }
+
+  sides + [if row.is_discrepancy() { signed(row.difference()) } else { "" }]
+}
+
+fn cells(entry: Entry) -> List<Text> { ["{entry.line}", amount.show(entry.amount, 2)] }
+
+fn totals(label: Str, first: Amount, second: Amount) -> List<Text> {
+  [label, amount.show(first, 2), "", amount.show(second, 2), signed(second - first)]
+}
+
+fn signed(value: Money) -> Text {
+  (if value > 0 { "+" } else { "" }) + amount.show(value, 2)
+}
+
+fn cause(row: Row, section: Section, paired: PairedLines) -> Text {
+  match row {
+    :pair(first, second) => mismatch(first, second)
+    :only_first(entry) => absence(entry, section.first.entries, paired.first, on: "A", not_on: "B")
+    :only_second(entry) =>
+      absence(entry, section.second.entries, paired.second, on: "B", not_on: "A")
+    :rounding(_, _) => "rounding of the total"
+  }
+}
+
+fn mismatch(first: Entry, second: Entry) -> Text {
+  if first.amount == second.amount { return "" }
+  if first.key == second.key {
+    return "same keys, worked out from different figures or switches"
+  }
+
+  match slips.between(first.amount, second.amount) else return "different amounts" {
+    :swapped_digits => "swapped digits"
+    :slipped_point(places) => "decimal point slipped {places.with_noun("place", "places")}"
+    :wrong_sign => "wrong sign"
+  }
+}
+
+// An extra copy of an amount that both tapes have is a double entry if it's next to another.
+// Further off, it may as well be a second receipt for the same amount.
+fn absence(entry: Entry, pile: [Entry], paired: Map<Amount, Int>, on: Str, not_on: Str) -> Text {
+  twin = paired.get(entry.amount) else return "omitted from {not_on}"
+  at = pile.partition_point(other => other.line < entry.line)
+  for beside in [at - 1, at + 1] {
+    if pile.get(beside) is some(neighbor) and neighbor.amount == entry.amount {
+      return "double entry on {on}, with line {neighbor.line}"
+    }
+  }
+
+  "omitted from {not_on}, or a double entry on {on}, with line {twin}"
+}
+
+// For each amount that has a partner, a line that it's on.
+data PairedLines { first: Map<Amount, Int> = Map(), second: Map<Amount, Int> = Map() }
+
+fn paired_lines(section: Section) -> PairedLines {
+  var paired = PairedLines {}
+  for row in section.rows {
+    :pair(first, second) = row else continue
+    paired.first[first.amount] = first.line
+    paired.second[second.amount] = second.line
+  }
+
+  paired
+}
+
+fn notes(row: Row, first: Tape, second: Tape) -> Text {
+  var found = List<Text>()
+  if row is :pair(entry, _) | :only_first(entry) {
+    found.push(first.lines[entry.line - 1].stroke.note)
+  }
+
+  if row is :pair(_, entry) | :only_second(entry) {
+    found.push_unique(second.lines[entry.line - 1].stroke.note)
+  }
+
+  found.filter(note => not note.is_empty()).map(note => "# {note}").join(" ")
+}

@@ -1,0 +1,52 @@
+import ./typing
+
+fn reported(first_keys: Str, second_keys: Str, shows_all: Bool = false) -> Text {
+  first = tape.run(typing.read(first_keys))
+  second = tape.run(typing.read(second_keys))
+  print(
+    comparison.compare(first, second),
+    Named { name: "a", tape: first },
+    Named { name: "b", tape: second },
+    shows_all,
+  )
+    .trim_prefix("A: a\nB: b\n\n")
+    .trim_suffix("\n")
+}
+
+test "each kind of discrepancy is named" {
+  expect reported(
+    "1+ 45+ #taxi\n2+ 12.5+ 3+ 8+ 4+ 6- 7+ 28.17+ 9+ 10%+ T",
+    "1+ 54+ 2+ 125+ 3+ 4+ 4+ 6+ 7+ 28.47+ 9+ 1+ 10%+ T",
+  ) == """
+     Line    A     Line    B     B - A
+        2   45.00     2   54.00     +9.00  swapped digits # taxi
+        4   12.50     4  125.00   +112.50  decimal point slipped 1 place
+        6    8.00                   -8.00  omitted from B
+                      7    4.00     +4.00  double entry on B, with line 6
+        8   -6.00     8    6.00    +12.00  wrong sign
+       10   28.17    10   28.47     +0.30  different amounts
+                     12    1.00     +1.00  omitted from A, or a double entry on B, with line 1
+       12   11.37    13   24.45    +13.08  same keys, worked out from different figures or switches
+    Total  125.04        268.92   +143.88
+
+    8 discrepancies, for a difference of +143.88.
+    """
+}
+
+test "piles are totaled one by one, and entries that agree are shown on request" {
+  expect reported("1+ 2+ T 3.004+ T", "1+ T 2+ 3.004+ UP T", shows_all: true) == """
+      Line   A      Line   B      B - A
+         1   1.00      1   1.00
+         2   2.00                    -2.00  omitted from B
+    Pile 1   3.00          1.00      -2.00
+                       3   2.00      +2.00  omitted from A
+         4   3.004     4   3.004
+            -0.004        +0.006     +0.01  rounding of the total
+    Pile 2   3.00          5.01      +2.01
+     Total   6.00          6.01      +0.01
+
+    3 discrepancies, for a difference of +0.01.
+    """
+}
+
+test "empty tapes agree" { expect reported("", "T").ends_with("The tapes agree.") }
