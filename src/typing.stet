@@ -10,6 +10,7 @@ pub data Mistake { line: Int, message: Text }
 data Misread { message: Text }
 
 const in_amount = ascii_set("0123456789.,")
+const signs = ascii_set("+-")
 const in_word = ascii_set_where(byte => byte.is_letter())
 
 // Reads any number of keystrokes to a line. Fails with a Mistake.
@@ -79,7 +80,14 @@ fn read_line(line: Str) -> List<Stroke> {
 
 // The machine would read `10+ -3+` as "add 10, subtract it again, add 3", which nobody means.
 fn signed_amount(typed: Str) -> Str? {
-  typed.words().first_where(word => word.bytes is ['+' | '-', next, ..] and in_amount.has(next))
+  for word in typed.words() {
+    for at in 1..word.size {
+      is_signed = in_amount.has(word[at]) and signs.has(word[at - 1])
+      if is_signed and (at == 1 or signs.has(word[at - 2])) { return word }
+    }
+  }
+
+  none
 }
 
 fn read_key(edit scanner: Scanner) -> Key {

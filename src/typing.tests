@@ -23,6 +23,7 @@ test "a mistake is named, with its line" {
   expect mistake("D7") == `1: there's no key called "D7"`
   expect mistake("€5+") == `1: there's no key called "€"`
   expect mistake("10+ -3+") == `1: the sign goes after the amount, and not before it as in "-3+"`
+  expect mistake("10+-3+") == `1: the sign goes after the amount, and not before it as in "10+-3+"`
 }
 
 test "a calculation is one keystroke" {
