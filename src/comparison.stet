@@ -43,8 +43,8 @@ spec fn explained(rows: [Row]) -> Int {
 }
 
 // Goes pile by pile if the tapes have the same number of them, so that a receipt in the wrong pile
-// is noticed.
-pub fn compare(first: Tape, second: Tape) -> Comparison {
+// is noticed, unless `as_one_pile` is set.
+pub fn compare(first: Tape, second: Tape, as_one_pile: Bool = false) -> Comparison {
   claim if succeeds {
     is_total_of(result.first_total.units, first) and is_total_of(result.second_total.units, second)
   }
@@ -60,7 +60,7 @@ pub fn compare(first: Tape, second: Tape) -> Comparison {
   second_whole = piles.merge(second_piles)
   first_total = first_whole.total
   second_total = second_whole.total
-  if first_piles.size != second_piles.size {
+  if as_one_pile or first_piles.size != second_piles.size {
     return Comparison {
       first_total,
       second_total,

@@ -22,7 +22,8 @@ type Command =
   | compare(a: cli.File, b: cli.File, CompareOptions)  // find why two tapes disagree
 
 data CompareOptions {
-  all: Bool,  // show the entries that agree too
+  all: Bool,    // show the entries that agree too
+  whole: Bool,  // don't go pile by pile
 }
 
 Command is cli.Cli
@@ -92,7 +93,7 @@ fn correct(file: cli.File, correction: Correction) -> Text {
 fn compare(first_file: cli.File, second_file: cli.File, options: CompareOptions) -> Outcome {
   first = load(first_file)
   second = load(second_file)
-  found = comparison.compare(first, second) catch _ {
+  found = comparison.compare(first, second, as_one_pile: options.whole) catch _ {
     fail Refusal { message: "overflow: a tape's total needs more than 12 digits before the point" }
   }
 

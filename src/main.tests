@@ -134,6 +134,15 @@ test "compare exits with 1 until the tapes agree" with scenarios {
   })
 }
 
+test "piles that were added in another order agree as a whole" with scenarios {
+  with_tool(() => {
+    write_file("a", "1+ 2+ T 7+ T")
+    write_file("b", "7+ T 1+ 2+ T")
+    expect run_command("compare a b").exit_code == 1
+    expect run_command("compare a b --whole").exit_code == 0
+  })
+}
+
 table Concurrent | arguments: Str {
   add_one        | "add a 1+"
   add_total      | "add a 2+ T"
