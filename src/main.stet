@@ -11,6 +11,8 @@ import ./tape { Tape }
 import ./typing
 
 // An adding machine with a tape. Put the key after the amount, as in: tape run 12.50+ 3- T
+// Keys: + - add and subtract, x / % = calculate, S subtotal, T total, M+ M- MR MC memory,
+// HALF EVEN UP CUT rounding, D0 to D6 decimals, and '#note'. With none, it reads standard input.
 type Command =
   | run(keys: List<Text>)                                 // print a tape without keeping it
   | add(file: cli.File, keys: List<Text>)                 // start a tape, or go on with one

@@ -1,3 +1,4 @@
+import random
 import ./typing
 
 fn reported(first_keys: Str, second_keys: Str, shows_all: Bool = false) -> Text {
@@ -50,3 +51,52 @@ test "piles are totaled one by one, and entries that agree are shown on request"
 }
 
 test "empty tapes agree" { expect reported("", "T").ends_with("The tapes agree.") }
+
+type Blunder = omit | double | swap | slide | sign
+type Order = same | reversed | shuffled
+
+// The amounts are chosen so that no two are equal or one slip apart.
+test "one blunder is found and named, wherever it is and however the pile is ordered" (seed: u64) {
+  right: List<Text> = ["12.34+", "56.70+", "891.02+", "3.05-", "47.16+", "208.93+"]
+  at = each(0..right.size)
+  var keyed = copy right
+  expected = match each(Blunder.all) {
+    :omit => {
+      _ = keyed.remove(at)
+      "omitted from B"
+    }
+    :double => {
+      keyed[at] = "{right[at]} {right[at]}"
+      "double entry on B, with"
+    }
+    :swap => {
+      var digits = copy right[at].bytes
+      digits.swap(0, digits.size - 2 - if digits[digits.size - 2] == '0' { 1 } else { 0 })
+      keyed[at] = digits.utf8_lossy()
+      "swapped digits"
+    }
+    :slide => {
+      keyed[at] = right[at].replace(".", "")
+      "decimal point slipped 2 places"
+    }
+    :sign => {
+      keyed[at] = if right[at].has('+') {
+        right[at].replace("+", "-")
+      } else {
+        right[at].replace("-", "+")
+      }
+
+      "wrong sign"
+    }
+  }
+
+  var rng = random.new(seed)
+  match each(Order.all) {
+    :same => {}
+    :reversed => keyed.reverse()
+    :shuffled => rng.shuffle(edit keyed)
+  }
+
+  printed = reported(right.join(" "), keyed.join(" "))
+  expect printed.contains("  {expected}") and printed.contains("\n1 discrepancy,")
+}

@@ -4,3 +4,22 @@ set -eu
 
 "$PROGRAM" run 12.50+ 3- T | grep -qF '9.50  T'
 "$PROGRAM" --help | grep -q usage
+
+# Runs at the same time lose no entry.
+for amount in 1 2 3 4 5 6 7 8; do "$PROGRAM" add shared "$amount+" > /dev/null & done
+wait
+"$PROGRAM" add shared T | grep -qF '36.00  T  total of 8 items'
+
+# Two long tapes in opposite orders, with a slipped point, which needs rounding, and an omission.
+awk 'BEGIN { for (n = 1; n <= 200000; n++) print n ".25+"; print "T" }' | "$PROGRAM" add first > out
+tail -n 1 out | grep -qF '20,000,150,000.00  T'
+awk 'BEGIN { for (n = 200000; n > 1; n--) print n ".25+"; print "T" }' | "$PROGRAM" add second > out
+"$PROGRAM" correct second 1 20000.025+ > out
+tail -n 1 out | grep -qF '(was 20,000,149,998.75)'
+code=0
+"$PROGRAM" compare first second > out || code=$?
+[ "$code" = 1 ]
+grep -qF 'decimal point slipped 1 place' out
+grep -qF 'omitted from B' out
+grep -qF '+0.005  rounding of the total' out
+grep -qF '3 discrepancies, for a difference of -180,001.47.' out
