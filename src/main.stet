@@ -136,7 +136,8 @@ fn main() -> u8 {
   }
 
   io.write_stdout(outcome.printed) catch e {
-    return io.report(3, "tape: done, but not printed: {e}")
+    // After `| head`, other commands end quietly with this code too.
+    return if e.reason is :closed { 141 } else { io.report(3, "tape: done, but not printed: {e}") }
   }
 
   outcome.exit_code

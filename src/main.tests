@@ -38,11 +38,11 @@ test "a mistake or an overflow prints no tape" with scenarios {
   })
 }
 
-test "lost output isn't a success" with scenarios {
+test "a reader that goes away ends it with 141" with scenarios {
   with_tool(() => {
     process = start_command("run 1+")
     process.close_output()
-    expect process.wait_for_exit(1m) == 3
+    expect process.wait_for_exit(1m) == 141
   })
 }
 

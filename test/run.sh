@@ -5,6 +5,15 @@ set -eu
 "$PROGRAM" run 12.50+ 3- T | grep -qF '9.50  T'
 "$PROGRAM" --help | grep -q usage
 
+# Lost output is reported, and the tape is still saved.
+if [ -w /dev/full ]; then
+  code=0
+  "$PROGRAM" add kept 1+ > /dev/full 2> err || code=$?
+  [ "$code" = 3 ]
+  grep -qF 'done, but not printed' err
+  grep -qF '1.00 +' kept
+fi
+
 # Runs at the same time lose no entry.
 for amount in 1 2 3 4 5 6 7 8; do "$PROGRAM" add shared "$amount+" > /dev/null & done
 wait
