@@ -9,6 +9,8 @@
 - **What is the total of a tape with several totals, or with none?** Each total ends a pile, and
   entries after the last one are a pile that's totaled as if T were pressed. The tape's total is the
   sum of its piles' totals.
+- **Which tapes are "addition tapes"?** Any tape can be compared. Its entries are the figures marked
+  + or -, however they were worked out. Memory, subtotals and results marked = aren't compared.
 
 ## Rules that must always hold
 1. Every subtotal and total equals the entries above it, back to the last total, under the rounding
@@ -17,4 +19,24 @@
 3. No digit is silently dropped. What doesn't fit is refused, and what's rounded says so.
 4. After a correction, my tape is just what I'd have got by keying it right the first time.
 5. A refused command, a crash or a second run at the same time never loses or garbles my tape.
-6. The same receipts in another order are never called a discrepancy.
+6. A pile's amounts in another order are never called a discrepancy.
+
+## Other rules
+- An amount with no key after it is refused, and so is a sign before an amount, as in `10+ -3+`.
+- Commas in an amount have to mark thousands, so `12,50` is refused. Keys may be in either case.
+- A line has one operation. A longer calculation goes on from the figure above: `2x3= x4+`.
+- `8%+` is a percentage of the unrounded sum, with any earlier percentage in it. It's refused if the
+  pile has no entries yet.
+- Memory isn't rounded. Memory and the switches last past a total, and from one `add` to the next.
+- `add` prints only the new lines, and a correction only the lines from its own onward. A tape with
+  entries after its last total ends with their unrounded sum.
+- A correction is refused whole if any line of the corrected tape can't be run.
+- A corrected line keeps its note, unless the new keys have one. The file keeps no earlier versions.
+- LINE is a line of the printed tape. Saving rewrites a hand-edited file to match, with one keystroke
+  to a line and no blank lines.
+- A total with no entries above it isn't a pile. `compare` refuses a tape whose piles overflow as
+  their totals are added up.
+- An extra copy of an amount is called a double entry if it's next to its twin. Further off, it's
+  reported as either that or an omission.
+- Two amounts that fit both a slipped point and swapped digits, as 0.05 and 0.50 do, are called a
+  slipped point.
