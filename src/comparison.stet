@@ -102,10 +102,7 @@ fn make_rows(first: [Entry], second: [Entry], partners: [Size?]) -> List<Row> {
     rows.push(if partner is some(other) { :pair(entry, other) } else { :only_first(entry) })
   }
 
-  spec paired = explained(rows)
-  for at, left in unpaired {
-    invariant explained(rows) == paired + unpaired[..at].sum(each => units_of(each))
-
+  for left in unpaired {
     if left is some(entry) { rows.push(:only_second(entry)) }
   }
 

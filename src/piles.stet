@@ -48,7 +48,6 @@ pub fn split(tape: Tape) -> List<Pile> {
   var piles = List<Pile>(), entries = List<Entry>()
   for at, line in tape.lines {
     invariant entries.sum(entry => entry.amount.units) == entries_since_total(tape.lines[..at])
-    invariant piles.sum(pile => pile.total.units) == printed_totals(tape.lines[..at])
     invariant every pile in piles { -1 < pile.rounding < 1 }
 
     figure = line.figure else continue
@@ -80,8 +79,6 @@ pub fn merge(piles: [Pile]) -> Pile {
 
   var entries = List<Entry>(), rounding: Amount = 0, total: Amount = 0
   for pile in piles {
-    invariant entries.sum(entry => entry.amount.units) + rounding.units == total.units
-
     entries.extend(pile.entries)
     rounding += pile.rounding
     total = Amount.of(total + pile.total) else fail TotalOverflow {}

@@ -53,11 +53,7 @@ pub fn Switch.round(self, exact: Exact) -> Amount? {
     else panic("the divisor is positive")
   spec most_steps = 999_999_999_999_000_000 / last_digit
   prove most_steps * last_digit == 999_999_999_999_000_000
-  prove if -surely_fits <= exact.numerator <= surely_fits {
-    -most_steps <= steps <= most_steps
-  } by {
-    cases @places
-  }
+  prove if -surely_fits <= exact.numerator <= surely_fits { -most_steps <= steps <= most_steps }
 
   units = try Int.of(try steps.checked_mul(last_digit))
   Amount.of(Money.units(units))
