@@ -22,7 +22,8 @@
 6. A pile's amounts in another order are never called a discrepancy.
 
 ## Other rules
-- An amount with no key after it is refused, and so is a sign before an amount, as in `10+ -3+`.
+- An amount with no key after it is refused, and so is a sign before an amount, as in `10+ -3+` or
+  `S-3+`. To use the figure above and then key an amount, leave a space: `S - 3+`.
 - Commas in an amount have to mark thousands, so `12,50` is refused. Keys may be in either case.
 - A line has one operation. A longer calculation goes on from the figure above: `2x3= x4+`.
 - `8%+` is a percentage of the unrounded sum, with any earlier percentage in it. It's refused if the

@@ -10,7 +10,6 @@ pub data Mistake { line: Int, message: Text }
 data Misread { message: Text }
 
 const in_amount = ascii_set("0123456789.,")
-const signs = ascii_set("+-")
 const in_word = ascii_set_where(byte => byte.is_letter())
 
 // Reads any number of keystrokes to a line. Fails with a Mistake.
@@ -63,10 +62,6 @@ fn calculation_text(calculation: Calculation) -> Text {
 // A note runs from # to the end of the line, and belongs to the key before it.
 fn read_line(line: Str) -> List<Stroke> {
   (typed, note) = line.cut('#')
-  if signed_amount(typed) is some(word) {
-    fail Misread { message: "the sign goes after the amount, and not before it as in \"{word}\"" }
-  }
-
   var scanner = scan.new(typed), strokes = List<Stroke>()
   while scanner.skip_to_token() is not none { strokes.push(Stroke { key: read_key(edit scanner) }) }
 
@@ -78,23 +73,21 @@ fn read_line(line: Str) -> List<Stroke> {
   strokes
 }
 
-// The machine would read `10+ -3+` as "add 10, subtract it again, add 3", which nobody means.
-fn signed_amount(typed: Str) -> Str? {
-  for word in typed.words() {
-    for at in 1..word.size {
-      is_signed = in_amount.has(word[at]) and signs.has(word[at - 1])
-      if is_signed and (at == 1 or signs.has(word[at - 2])) { return word }
-    }
-  }
-
-  none
-}
-
 fn read_key(edit scanner: Scanner) -> Key {
   start = scanner.offset()
   figure = read_figure(edit scanner)
   typed = scanner.text_since(start).trim()
   name = read_name(edit scanner)
+
+  // The machine would read `10+ -3+` as "add 10, subtract it again, add 3", which nobody means. So
+  // a + or - can touch the next amount only if it also touches a figure of its own, as in `10-3+`.
+  touches_figure = not typed.is_empty() and scanner.text_since(start).ends_with(typed + name)
+  touches_next = scanner.peek_byte() is some(next) and in_amount.has(next)
+  if name is "+" | "-" and touches_next and not touches_figure {
+    word = word_around(scanner)
+    fail Misread { message: "the sign goes after the amount, and not before it as in \"{word}\"" }
+  }
+
   if Posting.all.first_where(posting => posting.key == name) is some(posting) {
     return :post(figure, posting)
   }
@@ -107,6 +100,13 @@ fn read_key(edit scanner: Scanner) -> Key {
     :plain(none) => named_key(name)
       else fail Misread { message: "there's no key called \"{name}\"" }
   }
+}
+
+// The scanner has to be in the middle of a word.
+fn word_around(scanner: Scanner) -> Text {
+  behind = scanner.text_since(0).words().last() else panic("a key has been read")
+  ahead = scanner.rest.words().first() else panic("an amount follows")
+  behind + ahead
 }
 
 fn read_figure(edit scanner: Scanner) -> Figure {

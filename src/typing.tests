@@ -26,6 +26,26 @@ test "a mistake is named, with its line" {
   expect mistake("10+-3+") == `1: the sign goes after the amount, and not before it as in "10+-3+"`
 }
 
+test "a sign before an amount is refused after S and after =" {
+  refusal = "1: the sign goes after the amount, and not before it as in"
+  expect mistake("5+ S-3+ T") == "{refusal} \"S-3+\""
+  expect mistake("5+ 2x3=-3+ T") == "{refusal} \"2x3=-3+\""
+  expect mistake("5+ D2-3+ T") == "{refusal} \"D2-3+\""
+  expect mistake("5 +3 +") == "{refusal} \"+3\""
+}
+
+test "a sign before an amount is refused, whatever key it follows" (key: Key, value: Keyed) {
+  signed = each("+", "-") + amount.show(value, 2).trim_prefix(each("", "0"))
+  typed = "{key_text(key).replace(" ", "")}{each("", " ")}{signed}+"
+  expect mistake(typed).contains("the sign goes after the amount")
+}
+
+test "a key that ends a figure needs no space after it" (figure: Figure, posting: Posting) {
+  key = key_text(:post(figure, posting))
+  space = if key == "+" or key == "-" { " " } else { "" }
+  expect tidied("{key.replace(" ", "")}{space}.5+") == "{key}\n0.50 +\n"
+}
+
 test "a calculation is one keystroke" {
   expect tidied("3X4.25+ 8 %- x 15 % = 1/3=") == "3 x 4.25 +\n8% -\nx 15% =\n1 / 3 =\n"
   expect mistake("2x3x4=") == `1: "2x3" needs +, - or = after it`
