@@ -6,6 +6,9 @@ pub type Money = Decimal(6)
 // What fits in the machine: 12 digits before the point and 6 after.
 pub type Amount = Money where -999_999_999_999.999999 <= it <= 999_999_999_999.999999
 
+// The same limit for claims, on a number of millionths.
+pub spec fn fits(units: Int) -> Bool { units.abs() < 10.power(18) }
+
 // An amount as it's keyed. Its sign comes from the key that follows it.
 pub type Keyed = Amount where it >= 0
 

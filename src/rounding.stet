@@ -1,5 +1,5 @@
 // The machine's two switches: how many decimals a result keeps, and which way it's rounded.
-import ./amount { Amount, Money, Places }
+import ./amount { Amount, Money, Places, fits }
 
 pub table Direction | key: Str | mode: Round | description: Str {
   half              | "HALF"   | :half_up    | "round to the nearest, halves away from zero"
@@ -39,11 +39,34 @@ pub spec fn is_rounded(units: Int, numerator: Int, denominator: Int, switch: Swi
   }
 }
 
-// Returns none if the result doesn't fit in the machine.
-pub fn Switch.round(self, exact: Exact) -> Amount? {
-  claim if result is some(rounded) {
-    is_rounded(rounded.units, exact.numerator, exact.denominator, self)
+// The one number that is_rounded accepts, on a machine of any size.
+pub spec fn rounded(numerator: Int, denominator: Int, switch: Switch) -> Int {
+  claim if denominator >= 1 { is_rounded(result, numerator, denominator, switch) }
+
+  if denominator < 1 { return 0 }
+  last_digit = 10.power(6 - switch.places)
+  gap = last_digit * denominator
+  steps = numerator.abs() / gap
+  left_over = numerator.abs() % gap
+  goes_outward = match switch.direction {
+    :up => left_over > 0
+    :cut => false
+    :half => 2 * left_over >= gap
+    :even => 2 * left_over > gap or (2 * left_over == gap and steps % 2 == 1)
   }
+
+  size = (if goes_outward { steps + 1 } else { steps }) * last_digit
+  if numerator < 0 { -size } else { size }
+}
+
+// Returns none just when the result doesn't fit in the machine.
+pub fn Switch.round(self, exact: Exact) -> Amount? {
+  claim if result is some(value) {
+    is_rounded(value.units, exact.numerator, exact.denominator, self)
+  }
+
+  spec due = rounded(exact.numerator, exact.denominator, self)
+  claim if result is some(value) { value.units == due } else { not fits(due) }
 
   spec surely_fits = 999_999_999_999_000_000 * exact.denominator
   claim if -surely_fits <= exact.numerator <= surely_fits { result is not none }
@@ -51,6 +74,7 @@ pub fn Switch.round(self, exact: Exact) -> Amount? {
   last_digit = step(@places)
   steps = exact.numerator.div_round(i128(exact.denominator) * last_digit, @direction.mode)
     else panic("the divisor is positive")
+  prove steps * last_digit == due
   spec most_steps = 999_999_999_999_000_000 / last_digit
   prove most_steps * last_digit == 999_999_999_999_000_000
   prove if -surely_fits <= exact.numerator <= surely_fits { -most_steps <= steps <= most_steps }

@@ -1,4 +1,4 @@
-fn rounded(value: Money, direction: Direction, places: Places) -> Amount? {
+fn round_to(value: Money, direction: Direction, places: Places) -> Amount? {
   Switch { direction, places }.round(Exact { numerator: value.units, denominator: 1 })
 }
 
@@ -13,10 +13,10 @@ table Case | value: Money | half: Amount | even: Amount | up: Amount | cut: Amou
 test "each direction treats a credit as it treats a debit" {
   case = each(Case.all)
   sign = each(1, -1)
-  expect rounded(case.value * sign, :half, 2) == case.half * sign
-  expect rounded(case.value * sign, :even, 2) == case.even * sign
-  expect rounded(case.value * sign, :up, 2) == case.up * sign
-  expect rounded(case.value * sign, :cut, 2) == case.cut * sign
+  expect round_to(case.value * sign, :half, 2) == case.half * sign
+  expect round_to(case.value * sign, :even, 2) == case.even * sign
+  expect round_to(case.value * sign, :up, 2) == case.up * sign
+  expect round_to(case.value * sign, :cut, 2) == case.cut * sign
 }
 
 test "a fraction is rounded once, from its exact value" {
@@ -26,6 +26,6 @@ test "a fraction is rounded once, from its exact value" {
 }
 
 test "rounding can itself overflow" {
-  expect rounded(999_999_999_999.5, :half, 0) is none
-  expect rounded(999_999_999_999.5, :cut, 0) == 999_999_999_999
+  expect round_to(999_999_999_999.5, :half, 0) is none
+  expect round_to(999_999_999_999.5, :cut, 0) == 999_999_999_999
 }
