@@ -1,7 +1,8 @@
 // The adding machine: its registers, and what each key does to them.
-import ./amount { Amount, Keyed }
+import ./amount { Amount, Keyed, fits }
 import ./keys { Calculation, Figure, Key, Operator, Posting, Register }
-import ./rounding { Exact, Switch, is_rounded }
+import ./model { Model, units_of }
+import ./rounding { Exact, Switch, is_rounded, rounded }
 
 pub data Machine {
   sum: Amount = 0,  // of the entries since the last total, and never rounded
@@ -27,6 +28,16 @@ spec fn Machine.held(self, register: Register) -> Int {
   if register is :sum { @sum.units } else { @memory.units }
 }
 
+pub spec fn Machine.model(self) -> Model {
+  Model {
+    sum: @sum.units,
+    items: @items,
+    memory: @memory.units,
+    above: units_of(@above),
+    switch: @switch,
+  }
+}
+
 // Returns the figure that the key prints, if it prints one.
 pub fn Machine.press(edit self, key: Key) -> Amount? {
   claim if fails { self == old self }
@@ -35,6 +46,22 @@ pub fn Machine.press(edit self, key: Key) -> Amount? {
   claim if key is :post(:plain(some(keyed)), posting) {
     spec units = (old self).held(posting.register) + keyed.units * posting.sign
     if units.abs() < 10.power(18) { succeeds and @held(posting.register) == units } else { fails }
+  }
+
+  // Every key does what the model does, and is refused just when the model refuses it.
+  spec before = (old self).model()
+  claim if before.after(key) fails fault { fails fault }
+  claim if before.after(key) returns next {
+    succeeds and @model() == next and units_of(result) == before.prints(key)
+  }
+
+  // Only an entry or a total changes the sum, and only M+, M- or MC changes the memory.
+  claim if key is not :post(_, :add | :subtract) | :total {
+    @sum == old @sum and @items == old @items
+  }
+
+  claim if key is not :post(_, :memory_add | :memory_subtract) | :clear_memory {
+    @memory == old @memory
   }
 
   printed: Amount? = match key {
@@ -72,6 +99,9 @@ pub fn Machine.press(edit self, key: Key) -> Amount? {
 }
 
 pub fn Machine.subtotal(self) -> Amount {
+  spec due = rounded(@sum.units, 1, @switch)
+  claim if fits(due) { succeeds and result.units == due } else { fails :result_overflow }
+
   @switch.round(Exact.of(@sum)) else fail Fault.result_overflow
 }
 
