@@ -2,7 +2,7 @@
 // have no limit. It leaves the machine's code and the keys' tables alone, so that a slip in those
 // isn't made here too.
 import ./amount { Amount, Keyed, fits }
-import ./keys { Calculation, Figure, Key }
+import ./keys { Calculation, Key, Stroke }
 import ./machine { Fault }
 import ./rounding { Switch, rounded }
 
@@ -10,6 +10,19 @@ pub spec data Model { sum: Int, items: Int, memory: Int, above: Int?, switch: Sw
 
 pub spec fn units_of(figure: Amount?) -> Int? {
   if figure is some(value) { value.units } else { none }
+}
+
+// The machine after these keystrokes, starting from a cleared one.
+pub spec fn replay(strokes: [Stroke]) -> Model fails Fault {
+  last = strokes.last() else return Model {
+    sum: 0,
+    items: 0,
+    memory: 0,
+    above: none,
+    switch: Switch { direction: :half, places: 2 },
+  }
+
+  replay(strokes[..strokes.size - 1]).after(last.key)
 }
 
 // These are all the reasons that a key may be refused for.

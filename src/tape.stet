@@ -2,6 +2,7 @@
 import ./amount { Amount }
 import ./keys { Stroke }
 import ./machine { Fault, Machine }
+import ./model { replay, units_of }
 import ./rounding { Switch, is_rounded }
 
 // `before` is the machine as the key found it, which is what the line's annotation explains.
@@ -14,6 +15,8 @@ pub type Tape { pub readonly lines: List<Line> = [], pub readonly machine: Machi
   }
   claim @machine.sum.units == entries_since_total(@lines)
   claim @machine.switch == switch_after(@lines)
+  claim every at in 0..@lines.size { recalls(@lines[at], @lines[..at]) }
+  claim @machine.memory.units == memory_since_clear(@lines)
 
 // The line, counted from 1, at which the machine stopped.
 pub data Jam { line: Int, stroke: Stroke, fault: Fault }
@@ -40,6 +43,22 @@ pub spec fn entries_since_total(lines: [Line]) -> Int {
   }
 }
 
+// If the line is MR, it's what the M+ and M- lines above it add up to, back to the last MC.
+spec fn recalls(line: Line, above: [Line]) -> Bool {
+  line.stroke.key is not :recall_memory or units_of(line.figure) == memory_since_clear(above)
+}
+
+spec fn memory_since_clear(lines: [Line]) -> Int {
+  last = lines.last() else return 0
+  earlier = memory_since_clear(lines[..lines.size - 1])
+  match (last.stroke.key, last.figure) {
+    (:clear_memory, _) => 0
+    (:post(_, :memory_add), some(figure)) => earlier + figure.units
+    (:post(_, :memory_subtract), some(figure)) => earlier - figure.units
+    else => earlier
+  }
+}
+
 pub spec fn switch_after(lines: [Line]) -> Switch {
   last = lines.last() else return Switch { direction: :half, places: 2 }
   earlier = switch_after(lines[..lines.size - 1])
@@ -54,9 +73,38 @@ pub spec fn switch_after(lines: [Line]) -> Switch {
 pub fn run(strokes: [Stroke]) -> Tape {
   claim if succeeds { result.lines.map(line => line.stroke) == strokes }
 
+  // It stops just where the model does, and otherwise every line is what the model prints.
+  claim succeeds == (replay(strokes) succeeds)
+  claim if fails Jam(jam) {
+    1 <= jam.line <= strokes.size
+      and replay(strokes[..jam.line - 1]) returns before
+      and before.after(jam.stroke.key) fails fault
+      and fault == jam.fault
+      and jam.stroke == strokes[jam.line - 1]
+  }
+
+  claim if succeeds {
+    every at, line in result.lines { follows(line, strokes[..at]) }
+  }
+
   var tape = Tape {}
-  for stroke in strokes { tape.press(stroke) }
+  for at, stroke in strokes {
+    invariant tape.lines.size == at
+      and replay(strokes[..at]) returns now
+      and tape.machine.model() == now
+    invariant every done, line in tape.lines { follows(line, strokes[..done]) }
+
+    tape.press(stroke)
+  }
+
   tape
+}
+
+spec fn follows(line: Line, above: [Stroke]) -> Bool {
+  replay(above) returns before
+    and line.before.model() == before
+    and before.prints(line.stroke.key) returns printed
+    and units_of(line.figure) == printed
 }
 
 fn Tape.press(edit self, stroke: Stroke) {
