@@ -1,7 +1,7 @@
 // Accounts for the difference between two tapes, which is the second total less the first.
 import ./alignment
 import ./amount { Amount, Money }
-import ./piles { Entry, Pile, is_total_of }
+import ./piles { Entry, Pile, can_total, is_merged, is_total_of, piles_on }
 import ./tape { Tape }
 
 pub type Row =
@@ -45,6 +45,22 @@ spec fn explained(rows: [Row]) -> Int {
 // Goes pile by pile if the tapes have the same number of them, so that a receipt in the wrong pile
 // is noticed, unless `as_one_pile` is set.
 pub fn compare(first: Tape, second: Tape, as_one_pile: Bool = false) -> Comparison {
+  spec on_first = piles_on(first.lines)
+  spec on_second = piles_on(second.lines)
+  claim succeeds == (can_total(on_first) and can_total(on_second))
+
+  // What's compared is what's on the tapes.
+  claim if succeeds {
+    if as_one_pile or on_first.size != on_second.size {
+      result.sections is [whole]
+        and is_merged(whole.first.seen(), on_first)
+        and is_merged(whole.second.seen(), on_second)
+    } else {
+      result.sections.map(section => section.first.seen()) == on_first
+        and result.sections.map(section => section.second.seen()) == on_second
+    }
+  }
+
   claim if succeeds {
     is_total_of(result.first_total.units, first) and is_total_of(result.second_total.units, second)
   }
@@ -73,6 +89,8 @@ pub fn compare(first: Tape, second: Tape, as_one_pile: Bool = false) -> Comparis
     invariant sections.sum(section => explained(section.rows))
       == second_piles[..at].sum(pile => pile.total.units)
         - first_piles[..at].sum(pile => pile.total.units)
+    invariant sections.map(section => section.first) == first_piles[..at]
+    invariant sections.map(section => section.second) == second_piles[..at]
 
     sections.push(side_by_side(first_piles[at], second_piles[at]))
   }
@@ -81,6 +99,8 @@ pub fn compare(first: Tape, second: Tape, as_one_pile: Bool = false) -> Comparis
 }
 
 fn side_by_side(take first: Pile, take second: Pile) -> Section {
+  claim result.first == first and result.second == second
+
   partners = alignment.partners(first.entries, second.entries)
   var rows = make_rows(first.entries, second.entries, partners)
   put_in_order(edit rows)

@@ -1,7 +1,7 @@
 // Divides a tape into the piles of entries that its totals add up.
-import ./amount { Amount }
+import ./amount { Amount, fits }
 import ./keys { Key }
-import ./rounding { is_rounded }
+import ./rounding { is_rounded, rounded }
 import ./tape { Line, Tape, entries_since_total, switch_after }
 
 // `amount` is negative if it was subtracted.
@@ -36,9 +36,63 @@ spec fn printed_totals(lines: [Line]) -> Int {
   })
 }
 
+// An entry and a pile as a reader finds them on the tape, in millionths.
+pub spec data SeenEntry { line: Int, units: Int }
+pub spec data SeenPile { entries: [SeenEntry], total: Int }
+
+pub spec fn Entry.seen(self) -> SeenEntry { SeenEntry { line: @line, units: @amount.units } }
+
+pub spec fn Pile.seen(self) -> SeenPile {
+  SeenPile { entries: @entries.map(entry => entry.seen()), total: @total.units }
+}
+
+pub spec fn piles_on(lines: [Line]) -> [SeenPile] {
+  entries = untotaled_entries(lines)
+  total = rounded(entries_since_total(lines), 1, switch_after(lines))
+  totaled_piles(lines) + if entries.size == 0 { [] } else { [SeenPile { entries, total }] }
+}
+
+spec fn totaled_piles(lines: [Line]) -> [SeenPile] {
+  last = lines.last() else return []
+  above = lines[..lines.size - 1]
+  entries = untotaled_entries(above)
+  if last.stroke.key is :total and last.figure is some(total) and entries.size > 0 {
+    totaled_piles(above) + [SeenPile { entries, total: total.units }]
+  } else {
+    totaled_piles(above)
+  }
+}
+
+spec fn untotaled_entries(lines: [Line]) -> [SeenEntry] {
+  last = lines.last() else return []
+  earlier = untotaled_entries(lines[..lines.size - 1])
+  match (last.stroke.key, last.figure) {
+    (:total, _) => []
+    (:post(_, :add), some(figure)) =>
+      earlier + [SeenEntry { line: lines.size, units: figure.units }]
+    (:post(_, :subtract), some(figure)) =>
+      earlier + [SeenEntry { line: lines.size, units: -figure.units }]
+    else => earlier
+  }
+}
+
+pub spec fn is_merged(whole: SeenPile, piles: [SeenPile]) -> Bool {
+  whole.entries == piles.flat_map(pile => pile.entries)
+    and whole.total == piles.sum(pile => pile.total)
+}
+
+// Whether the machine could add up these piles' totals, one after another.
+pub spec fn can_total(piles: [SeenPile]) -> Bool {
+  (every pile in piles { fits(pile.total) })
+    and every done in 0..=piles.size { fits(piles[..done].sum(pile => pile.total)) }
+}
+
 // Leaves out a pile with no entries, since people press T to show that the machine is clear.
 pub fn split(tape: Tape) -> List<Pile> {
   claim if succeeds { is_total_of(result.sum(pile => pile.total.units), tape) }
+
+  claim if succeeds { result.map(pile => pile.seen()) == piles_on(tape.lines) }
+  claim succeeds == every pile in piles_on(tape.lines) { fits(pile.total) }
 
   // Rounding is never a place to hide a difference.
   claim if succeeds {
@@ -49,6 +103,8 @@ pub fn split(tape: Tape) -> List<Pile> {
   for at, line in tape.lines {
     invariant entries.sum(entry => entry.amount.units) == entries_since_total(tape.lines[..at])
     invariant every pile in piles { -1 < pile.rounding < 1 }
+    invariant entries.map(entry => entry.seen()) == untotaled_entries(tape.lines[..at])
+    invariant piles.map(pile => pile.seen()) == totaled_piles(tape.lines[..at])
 
     figure = line.figure else continue
     key = line.stroke.key
@@ -72,6 +128,8 @@ pub fn split(tape: Tape) -> List<Pile> {
 }
 
 pub fn merge(piles: [Pile]) -> Pile {
+  claim succeeds == can_total(piles.map(pile => pile.seen()))
+  claim if succeeds { is_merged(result.seen(), piles.map(pile => pile.seen())) }
   claim if succeeds { result.total.units == piles.sum(pile => pile.total.units) }
   claim if succeeds {
     result.rounding.units == piles.sum(pile => pile.rounding.units)

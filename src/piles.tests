@@ -14,3 +14,8 @@ test "a total that doesn't fit is refused" {
   expect piles_of("999999999999.999+") fails TotalOverflow {}
   expect merge(piles_of("999999999999+ T 1+ T")) fails TotalOverflow {}
 }
+
+test "a total that only just fits isn't refused" {
+  expect merge(piles_of("D6 999999999999+ T .999999+")).total == 999_999_999_999.999999
+  expect merge(piles_of("CUT 999999999999.999-")).total == -999_999_999_999.99
+}
