@@ -23,6 +23,14 @@ pub fn Row.is_discrepancy(self) -> Bool {
   if self is :pair(_, _) | :rounding(_, _) { @difference() != 0 } else { true }
 }
 
+spec fn Row.first(self) -> Entry? {
+  if self is :pair(entry, _) | :only_first(entry) { entry } else { none }
+}
+
+spec fn Row.second(self) -> Entry? {
+  if self is :pair(_, entry) | :only_second(entry) { entry } else { none }
+}
+
 // Two piles, side by side.
 pub type Section {
   pub readonly first: Pile,
@@ -30,6 +38,16 @@ pub type Section {
   pub readonly rows: List<Row>,
 }
   claim explained(@rows) == @second.total.units - @first.total.units
+
+  // No row is made up, and each entry is in just one.
+  claim every entry: Entry {
+    @rows.count(row => row.first() == entry) == @first.entries.count_of(entry)
+  }
+  claim every entry: Entry {
+    @rows.count(row => row.second() == entry) == @second.entries.count_of(entry)
+  }
+  claim @rows.filter(row => row is :rounding(_, _))
+    == [:rounding(@first.rounding, @second.rounding)]
 
 pub data Comparison { first_total: Amount, second_total: Amount, sections: List<Section> }
 
@@ -112,17 +130,43 @@ fn side_by_side(take first: Pile, take second: Pile) -> Section {
 fn make_rows(first: [Entry], second: [Entry], partners: [Size?]) -> List<Row> {
   claim explained(result)
     == second.sum(entry => entry.amount.units) - first.sum(entry => entry.amount.units)
+  claim every entry: Entry {
+    result.count(row => row.first() == entry) == first.count_of(entry)
+  }
+
+  claim every entry: Entry {
+    result.count(row => row.second() == entry) == second.count_of(entry)
+  }
+
+  claim every row in result { row is not :rounding(_, _) }
 
   var rows = List<Row>(), unpaired: List<Entry?> = second.map(entry => some(entry))
   for at, entry in first {
     invariant explained(rows) + unpaired.sum(left => units_of(left))
       == second.sum(each => each.amount.units) - first[..at].sum(each => each.amount.units)
+    invariant every each: Entry {
+      rows.count(row => row.first() == each) == first[..at].count_of(each)
+    }
+
+    invariant every each: Entry {
+      rows.count(row => row.second() == each) + unpaired.count_of(some(each))
+        == second.count_of(each)
+    }
 
     partner = if partners[at] is some(other) { unpaired[other].take() } else { none }
     rows.push(if partner is some(other) { :pair(entry, other) } else { :only_first(entry) })
   }
 
-  for left in unpaired {
+  for at, left in unpaired {
+    invariant every each: Entry {
+      rows.count(row => row.first() == each) == first.count_of(each)
+    }
+
+    invariant every each: Entry {
+      rows.count(row => row.second() == each) + unpaired[at..].count_of(some(each))
+        == second.count_of(each)
+    }
+
     if left is some(entry) { rows.push(:only_second(entry)) }
   }
 
@@ -136,6 +180,7 @@ spec fn units_of(entry: Entry?) -> Int {
 // Follows the first tape. An entry that's only on the second goes after the one above it there.
 fn put_in_order(edit rows: List<Row>) {
   claim explained(rows) == explained(old rows)
+  claim is_permutation(rows, old rows)
 
   pairs = rows
     .filter_map(row => if row is :pair(first, second) { (second.line, first.line) } else { none })
