@@ -5,11 +5,14 @@ import ./amount { Amount }
 import ./piles { Entry }
 import ./slips
 
-// Returns each first entry's partner in `second`, if it has one. No two have the same partner.
+// Returns each first entry's partner in `second`, if it has one.
 pub fn partners(first: [Entry], second: [Entry]) -> List<Size?> {
+  claim is_one_to_one(result, first.size, second.size)
+  claim pairs_equal_amounts(result, first, second)
+
   var matching = Matching {
     partners: List.filled(first.size, none),
-    is_taken: List.filled(second.size, false),
+    takers: List.filled(second.size, none),
   }
 
   first_amounts = first.map(entry => entry.amount)
@@ -17,7 +20,20 @@ pub fn partners(first: [Entry], second: [Entry]) -> List<Size?> {
   gaps = matching.pair_in_order(first_amounts, second_amounts)
 
   // Equal amounts come before any guess, so that a shuffled pile shows no discrepancy.
-  matching.pair_by(at => [first_amounts[at]], at => second_amounts[at])
+  matching.pair_equal(first_amounts, second_amounts)
+  spec agreed = matching
+  prove every at, partner in agreed.partners {
+    if partner is some(other) { first[at].amount == second[other].amount }
+  }
+
+  prove every at in 0..first.size {
+    every other in 0..second.size {
+      if first[at].amount == second[other].amount {
+        agreed.partners[at] is not none or agreed.takers[other] is not none
+      }
+    }
+  }
+
   matching.pair_by(
     at => if first[at].key is :post(:calculated(calculation), _) { [calculation] } else { [] },
     at => if second[at].key is :post(:calculated(calculation), _) { calculation } else { none },
@@ -46,10 +62,73 @@ pub fn partners(first: [Entry], second: [Entry]) -> List<Size?> {
     at => if second_doubled[at] { none } else { gaps.second[at] },
   )
 
+  prove matching.extends(agreed)
   matching.partners
 }
 
-data Matching { partners: List<Size?>, is_taken: List<Bool> }
+pub spec fn is_one_to_one(partners: [Size?], first_size: Int, second_size: Int) -> Bool {
+  partners.size == first_size and every at, partner in partners {
+    if partner is some(other) {
+      other < second_size
+        and every rival in 0..partners.size { rival == at or partners[rival] != other }
+    }
+  }
+}
+
+// No amount is left over in both piles.
+pub spec fn pairs_equal_amounts(partners: [Size?], first: [Entry], second: [Entry]) -> Bool {
+  every entry in first {
+    not (is_left_in_first(entry.amount, partners, first, second)
+      and is_left_in_second(entry.amount, partners, first, second))
+  }
+}
+
+// Whether the first pile has an entry for this amount with no equal partner.
+pub spec fn is_left_in_first(
+  value: Amount,
+  partners: [Size?],
+  first: [Entry],
+  second: [Entry],
+) -> Bool {
+  any at, entry in first {
+    entry.amount == value
+      and not (partners.get(at) is some(some(other)) and second.get(other)?.amount == value)
+  }
+}
+
+pub spec fn is_left_in_second(
+  value: Amount,
+  partners: [Size?],
+  first: [Entry],
+  second: [Entry],
+) -> Bool {
+  any other, twin in second {
+    twin.amount == value
+      and every at, partner in partners { partner != other or first.get(at)?.amount != value }
+  }
+}
+
+// `takers` has each second entry's partner in the first pile.
+type Matching { partners: List<Size?>, takers: List<Size?> }
+  claim every at, partner in @partners {
+    if partner is some(other) { other < @takers.size and @takers[other] == at }
+  }
+  claim every other, taker in @takers {
+    if taker is some(at) { at < @partners.size and @partners[at] == other }
+  }
+
+// No pair has been undone.
+spec fn Matching.extends(self, earlier: Matching) -> Bool {
+  @partners.size == earlier.partners.size
+    and @takers.size == earlier.takers.size
+    and every at, partner in earlier.partners { partner is none or @partners[at] == partner }
+}
+
+spec fn Matching.pairs_agree(self, first: [Amount], second: [Amount]) -> Bool {
+  every at, partner in @partners {
+    if partner is some(other) { first.get(at) == second.get(other) }
+  }
+}
 
 // The entries that agree and are in order cut both piles into gaps, and each belongs to the gap
 // that it ends. This has the number of each entry's gap.
@@ -57,15 +136,23 @@ data Gaps { first: List<Int>, second: List<Int> }
 
 // A pile that's turned over as it's added is in reverse order the second time, so this tries both.
 fn Matching.pair_in_order(edit self, first: [Amount], second: [Amount]) -> Gaps {
+  proved require @partners.size == first.size and @takers.size == second.size
+  proved require @pairs_agree(first, second)
+  claim @extends(old self) and @pairs_agree(first, second)
+
   forward = diff.items(first, second)
   backward = diff.items(first, second.reversed())
   is_reversed = backward.size < forward.size
   var gaps = Gaps { first: List.filled(first.size, 0), second: List.filled(second.size, 0) }
   var gap = 0
   for change in if is_reversed { backward } else { forward } {
+    invariant @extends(old self) and @pairs_agree(first, second)
+
     match change {
       :same(at, other) => {
-        @pair(at, if is_reversed { second.size - 1 - other } else { other })
+        partner = if is_reversed { second.size - 1 - other } else { other }
+        if first[at] != second[partner] { panic("diff only calls equal items the same") }
+        @pair(at, partner)
         gaps.first[at] = gap
         gaps.second[other] = gap
         gap += 1
@@ -79,21 +166,72 @@ fn Matching.pair_in_order(edit self, first: [Amount], second: [Amount]) -> Gaps 
   gaps
 }
 
+// Pairs each free first entry with the earliest free second entry for the same amount. Unlike the
+// guesses of pair_by, this is proved to miss none.
+fn Matching.pair_equal(edit self, first: [Amount], second: [Amount]) {
+  proved require @partners.size == first.size and @takers.size == second.size
+  proved require @pairs_agree(first, second)
+  claim @extends(old self) and @pairs_agree(first, second)
+  claim every at, partner in @partners {
+    every other, taker in @takers {
+      if partner is none and taker is none { first[at] != second[other] }
+    }
+  }
+
+  var free = Map<Amount, List<Size>>()
+  for other in reverse 0..second.size {
+    invariant every value, others in free {
+      every each in others { each < second.size and second[each] == value }
+    }
+
+    invariant every each in other..second.size {
+      if @takers[each] is none { free.get(second[each]) is some(others) and others.has(each) }
+    }
+
+    if @takers[other] is none { free.get_or_insert(second[other], []).push(other) }
+  }
+
+  for at, value in first {
+    invariant @extends(old self) and @pairs_agree(first, second)
+    invariant every label, others in free {
+      every each in others { each < second.size and second[each] == label }
+    }
+
+    invariant every each in 0..second.size {
+      if @takers[each] is none { free.get(second[each]) is some(others) and others.has(each) }
+    }
+
+    invariant every done in 0..at {
+      every each in 0..second.size {
+        if @partners[done] is none and @takers[each] is none { first[done] != second[each] }
+      }
+    }
+
+    if @partners[at] is not none { continue }
+    edit others = free.get(value) else continue
+    @pair(at, others.pop() else continue)
+  }
+}
+
 // Pairs each free first entry with the earliest free second entry that has a label that it wants.
 fn Matching.pair_by<Label: Key + Copy>(
   edit self,
   wanted: fn(Size) -> List<Label>,
   label_of: fn(Size) -> Label?,
 ) {
+  claim @extends(old self)
+
   var free = Map<Label, List<Size>>()
-  for other in reverse 0..@is_taken.size {
-    if not @is_taken[other] and label_of(other) is some(label) {
+  for other in reverse 0..@takers.size {
+    if @takers[other] is none and label_of(other) is some(label) {
       free.get_or_insert(label, []).push(other)
     }
   }
 
   if free.is_empty() { return }
   for at in 0..@partners.size {
+    invariant @extends(old self)
+
     if @partners[at] is not none { continue }
     for label in wanted(at) {
       edit others = free.get(label) else continue
@@ -104,8 +242,10 @@ fn Matching.pair_by<Label: Key + Copy>(
 }
 
 fn Matching.pair(edit self, at: Size, other: Size) {
+  require @partners[at] is none and @takers[other] is none
+
   @partners[at] = other
-  @is_taken[other] = true
+  @takers[other] = at
 }
 
 fn miskeyed(value: Amount) -> List<Amount> { slips.miskeyings(value).map(((_, other)) => other) }

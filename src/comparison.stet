@@ -1,5 +1,5 @@
 // Accounts for the difference between two tapes, which is the second total less the first.
-import ./alignment
+import ./alignment { is_left_in_first, is_left_in_second, is_one_to_one, pairs_equal_amounts }
 import ./amount { Amount, Money }
 import ./piles { Entry, Pile, can_total, is_merged, is_total_of, piles_on }
 import ./tape { Tape }
@@ -23,11 +23,11 @@ pub fn Row.is_discrepancy(self) -> Bool {
   if self is :pair(_, _) | :rounding(_, _) { @difference() != 0 } else { true }
 }
 
-spec fn Row.first(self) -> Entry? {
+pub spec fn Row.first(self) -> Entry? {
   if self is :pair(entry, _) | :only_first(entry) { entry } else { none }
 }
 
-spec fn Row.second(self) -> Entry? {
+pub spec fn Row.second(self) -> Entry? {
   if self is :pair(_, entry) | :only_second(entry) { entry } else { none }
 }
 
@@ -48,6 +48,21 @@ pub type Section {
   }
   claim @rows.filter(row => row is :rounding(_, _))
     == [:rounding(@first.rounding, @second.rounding)]
+
+  // Wherever two entries for one amount are in their piles, they're never both blamed.
+  claim blames_no_amount_twice(@rows)
+
+spec fn blames_no_amount_twice(rows: [Row]) -> Bool {
+  every row in rows {
+    every other in rows {
+      if row.first() is some(entry)
+          and other.second() is some(twin)
+          and entry.amount == twin.amount {
+        not (row.is_discrepancy() and other.is_discrepancy())
+      }
+    }
+  }
+}
 
 pub data Comparison { first_total: Amount, second_total: Amount, sections: List<Section> }
 
@@ -139,6 +154,10 @@ fn make_rows(first: [Entry], second: [Entry], partners: [Size?]) -> List<Row> {
   }
 
   claim every row in result { row is not :rounding(_, _) }
+  spec is_valid = is_one_to_one(partners, first.size, second.size)
+  claim if is_valid and pairs_equal_amounts(partners, first, second) {
+    blames_no_amount_twice(result)
+  }
 
   var rows = List<Row>(), unpaired: List<Entry?> = second.map(entry => some(entry))
   for at, entry in first {
@@ -151,6 +170,15 @@ fn make_rows(first: [Entry], second: [Entry], partners: [Size?]) -> List<Row> {
     invariant every each: Entry {
       rows.count(row => row.second() == each) + unpaired.count_of(some(each))
         == second.count_of(each)
+    }
+
+    invariant unpaired.size == second.size
+    invariant every other, left in unpaired {
+      left == if partners[..min(at, partners.size)].has(other) { none } else { some(second[other]) }
+    }
+
+    invariant if is_valid {
+      every row in rows { blames_leftovers(row, partners, first, second) }
     }
 
     partner = if partners[at] is some(other) { unpaired[other].take() } else { none }
@@ -167,10 +195,31 @@ fn make_rows(first: [Entry], second: [Entry], partners: [Size?]) -> List<Row> {
         == second.count_of(each)
     }
 
+    invariant if is_valid {
+      every row in rows { blames_leftovers(row, partners, first, second) }
+    }
+
     if left is some(entry) { rows.push(:only_second(entry)) }
   }
 
   rows
+}
+
+spec fn blames_leftovers(row: Row, partners: [Size?], first: [Entry], second: [Entry]) -> Bool {
+  if row.is_discrepancy() {
+    (if row.first() is some(entry) {
+      is_left_in_first(entry.amount, partners, first, second)
+    } else {
+      true
+    })
+      and (if row.second() is some(twin) {
+        is_left_in_second(twin.amount, partners, first, second)
+      } else {
+        true
+      })
+  } else {
+    true
+  }
 }
 
 spec fn units_of(entry: Entry?) -> Int {

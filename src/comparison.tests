@@ -1,4 +1,5 @@
 import random
+import ./amount { Keyed }
 import ./rounding { Direction }
 import ./typing
 
@@ -73,4 +74,23 @@ test "the same receipts in another order are no discrepancy" (receipts: List<Rec
   in_order = shuffled.join(" ")
   rng.shuffle(edit shuffled)
   expect differences(compare_typed(in_order, shuffled.join(" "))).all(listed => listed.is_empty())
+}
+
+type Small = Keyed where it <= 1_000_000
+
+// Some amounts come up many times, and others are one slip from them.
+test "an extra receipt is the only discrepancy in a shuffled pile" (
+  receipts: List<Receipt>,
+  others: List<Small>,
+  extra: Receipt,
+  seed: u64,
+) {
+  var keyed: List<Text> =
+    receipts.map(receipt => "{receipt.keys}") + others.map(value => "{value}+")
+  in_order = "D6 1+ {keyed.join(" ")} T"
+  keyed += ["1+", extra.keys]
+  var rng = random.new(seed)
+  rng.shuffle(edit keyed)
+  expect differences(compare_typed(in_order, "D6 {keyed.join(" ")} T"))
+    == differences(compare_typed("D6", "D6 {extra.keys}"))
 }

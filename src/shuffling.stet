@@ -1,0 +1,95 @@
+// Proves that the order of a pile's entries doesn't matter to a comparison.
+import ./amount { Amount }
+import ./comparison { Section }
+import ./piles { Entry }
+
+// A pile's amounts in another order are no discrepancy, unless they were rounded to another total.
+pub proof fn order_is_no_discrepancy(section: Section) {
+  spec first = section.first
+  spec second = section.second
+
+  require is_permutation(
+    first.entries.map(entry => entry.amount),
+    second.entries.map(entry => entry.amount),
+  )
+
+  claim every row in section.rows {
+    if row.is_discrepancy() { row is :rounding(_, _) and first.total != second.total }
+  }
+
+  spec first_amounts = first.entries.map(entry => entry.amount)
+  spec second_amounts = second.entries.map(entry => entry.amount)
+  prove every value: Amount {
+    first.entries.count(entry => entry.amount == value)
+      == second.entries.count(entry => entry.amount == value)
+  } by {
+    permutation_count_of(first_amounts, second_amounts, value)
+    prove first_amounts.count_of(value) == first.entries.count(entry => entry.amount == value)
+    prove second_amounts.count_of(value) == second.entries.count(entry => entry.amount == value)
+  }
+
+  prove every row in section.rows {
+    if row is not :rounding(_, _) { not row.is_discrepancy() }
+  } by {
+    if (row.first() else row.second()) is some(entry) {
+      amount_is_not_blamed(section, entry.amount)
+    }
+  }
+
+  permutation_sum(
+    first.entries.map(entry => entry.amount),
+    second.entries.map(entry => entry.amount),
+    value => value.units,
+  )
+  prove first.entries.sum(entry => entry.amount.units)
+    == second.entries.sum(entry => entry.amount.units)
+  prove every row in section.rows {
+    if row is :rounding(_, _) {
+      section.rows.filter(each => each is :rounding(_, _)).has(row)
+    }
+  }
+}
+
+// An amount that both piles have equally often is in no discrepancy, whatever else they have.
+pub proof fn amount_is_not_blamed(section: Section, value: Amount) {
+  spec rows = section.rows
+  claim if section.first.entries.count(entry => entry.amount == value)
+      == section.second.entries.count(entry => entry.amount == value) {
+    every row in rows {
+      if row.first()?.amount == value or row.second()?.amount == value { not row.is_discrepancy() }
+    }
+  }
+
+  amounts_are_counted(rows.map(row => row.first()), section.first.entries, value)
+  amounts_are_counted(rows.map(row => row.second()), section.second.entries, value)
+  prove rows.count(row => row.first()?.amount == value)
+    == section.first.entries.count(entry => entry.amount == value)
+  prove rows.count(row => row.second()?.amount == value)
+    == section.second.entries.count(entry => entry.amount == value)
+  prove rows.count(row => row.first()?.amount == value)
+      - rows.count(row => row.second()?.amount == value)
+    == rows.count(row => row.is_discrepancy() and row.first()?.amount == value)
+      - rows.count(row => row.is_discrepancy() and row.second()?.amount == value)
+}
+
+proof fn amounts_are_counted(sides: [Entry?], entries: [Entry], value: Amount) {
+  require every entry: Entry {
+    sides.count(side => side == entry) == entries.count_of(entry)
+  }
+
+  claim sides.count(side => side?.amount == value) == entries.count(entry => entry.amount == value)
+
+  if sides.last() is some(side) {
+    rest = sides[..sides.size - 1]
+    if side is some(entry) {
+      prove entries.count_of(entry) > 0
+      if entries.find_where(each => each == entry) is some(at) {
+        amounts_are_counted(rest, entries.without(at), value)
+      }
+    } else {
+      amounts_are_counted(rest, entries, value)
+    }
+  } else if entries.first() is some(entry) {
+    prove entries.count_of(entry) == 0
+  }
+}
