@@ -67,6 +67,12 @@ spec fn blames_no_amount_twice(rows: [Row]) -> Bool {
 pub data Comparison { first_total: Amount, second_total: Amount, sections: List<Section> }
 
 pub fn Comparison.discrepancy_count(self) -> Int {
+  claim if result == 0 { @sections.sum(section => explained(section.rows)) == 0 }
+
+  prove every section in @sections {
+    if section.rows.count(row => row.is_discrepancy()) == 0 { explained(section.rows) == 0 }
+  }
+
   @sections.sum(section => section.rows.count(row => row.is_discrepancy()))
 }
 
@@ -101,6 +107,11 @@ pub fn compare(first: Tape, second: Tape, as_one_pile: Bool = false) -> Comparis
   claim if succeeds {
     result.sections.sum(section => explained(section.rows))
       == result.second_total.units - result.first_total.units
+  }
+
+  // Tapes with different totals are never said to agree.
+  claim if succeeds and result.discrepancy_count() == 0 {
+    result.first_total == result.second_total
   }
 
   first_piles = piles.split(first)

@@ -14,7 +14,7 @@ pub fn print(comparison: Comparison, first: Named, second: Named, shows_all: Boo
   var table: List<List<Text>> = [["Line", "A", "Line", "B", "B - A"]]
   for at, section in comparison.sections {
     paired = paired_lines(section)
-    listed = section.rows.filter(row => row.is_discrepancy() or (shows_all and row is :pair(_, _)))
+    listed = listed_rows(section, shows_all)
     for row in listed {
       remark = "{cause(row, section, paired)} {notes(row, first.tape, second.tape)}".trim()
       table.push(figures(row) + [remark])
@@ -32,6 +32,15 @@ pub fn print(comparison: Comparison, first: Named, second: Named, shows_all: Boo
   padded = unicode.format_table(table, [:right, :right, :right, :right, :right])
   lines = padded.lines().map(line => line.trim_end()).join("\n")
   "{names}\n\n{lines}\n\n{verdict(comparison)}\n"
+}
+
+fn listed_rows(section: Section, shows_all: Bool) -> List<Row> {
+  claim result.sum(row => row.difference().units)
+    == section.second.total.units - section.first.total.units
+  claim result.filter(row => row.is_discrepancy())
+    == section.rows.filter(row => row.is_discrepancy())
+
+  section.rows.filter(row => row.is_discrepancy() or (shows_all and row is :pair(_, _)))
 }
 
 fn verdict(comparison: Comparison) -> Text {

@@ -1,4 +1,6 @@
 import random
+import ./keys { Key }
+import ./samples { figure_in, runnable }
 import ./typing
 
 fn reported(first_keys: Str, second_keys: Str, shows_all: Bool = false) -> Text {
@@ -99,4 +101,99 @@ test "one blunder is found and named, wherever it is and however the pile is ord
 
   printed = reported(right.join(" "), keyed.join(" "))
   expect printed.contains("  {expected}") and printed.contains("\n1 discrepancy,")
+}
+
+type KeyedOn = both | first | second
+
+data PrintedRow { label: Text, first: Text, second_line: Text, second: Text, difference: Text }
+
+// Reads the table as a person would, by what's under the last letter of each heading.
+fn printed_rows(printed: Str) -> List<PrintedRow> {
+  lines = printed.lines()
+  heading = lines[3] + " "
+  ends = List
+    .filled_by(heading.size - 1, at => at)
+    .filter(at => heading[at] != ' ' and heading[at + 1] == ' ')
+  [label, first, second_line, second, _, _, difference] =
+    ends else panic("the headings are Line, A, Line, B and B - A")
+  lines[4..lines.size - 2].map(line => PrintedRow {
+    label: line[..label + 1].trim(),
+    first: word_at(line, first),
+    second_line: word_at(line, second_line),
+    second: word_at(line, second),
+    difference: word_at(line, difference),
+  })
+}
+
+fn word_at(line: Str, at: Size) -> Text {
+  if at >= line.size or line[at] == ' ' { return "" }
+  start = line[..at].find_last(' ').map(space => space + 1) else 0
+  line[start..].cut(' ').0
+}
+
+fn figure_or_zero(cell: Str) -> Money {
+  if cell.is_empty() { 0 } else { figure_in(cell) }
+}
+
+// The number and the signed figure of each + or - line.
+fn entries_on(printed: Tape) -> List<(Int, Money)> {
+  var entries = List<(Int, Money)>()
+  for at, line in printed.lines {
+    figure = line.figure else continue
+    if line.stroke.key is :post(_, :add) { entries.push((at + 1, figure)) }
+    if line.stroke.key is :post(_, :subtract) { entries.push((at + 1, -figure)) }
+  }
+
+  entries
+}
+
+test "the printed B - A column adds up to the printed difference" (
+  keyed: List<(Key, KeyedOn)>,
+  as_one_pile: Bool,
+) {
+  first = tape.run(runnable(keyed.filter(((_, on)) => on is not :second).map(((key, _)) => key)))
+  second = tape.run(runnable(keyed.filter(((_, on)) => on is not :first).map(((key, _)) => key)))
+
+  // It's proved that only an overflow is refused.
+  found = comparison.compare(first, second, as_one_pile) catch _ { return }
+  shows_all = each(false, true)
+  printed =
+    print(found, Named { name: "a", tape: first }, Named { name: "b", tape: second }, shows_all)
+  rows = printed_rows(printed)
+  var in_pile: Money = 0, in_all: Money = 0, count = 0
+  var first_entries = List<(Int, Money)>(), second_entries = List<(Int, Money)>()
+  for row in rows {
+    difference = figure_or_zero(row.difference)
+    expect difference == figure_or_zero(row.second) - figure_or_zero(row.first)
+    if row.label == "Total" {
+      expect difference == in_all
+    } else if row.label.starts_with("Pile") {
+      expect difference == replace(edit in_pile, 0)
+    } else {
+      in_pile += difference
+      in_all += difference
+      if not row.difference.is_empty() { count += 1 }
+      if row.label.to_int() is some(line) { first_entries.push((line, figure_in(row.first))) }
+      if row.second_line.to_int() is some(line) {
+        second_entries.push((line, figure_in(row.second)))
+      }
+    }
+  }
+
+  total = rows[rows.size - 1]
+  expect total.label == "Total"
+  expect (figure_in(total.first), figure_in(total.second))
+    == (found.first_total, found.second_total)
+  expect printed.lines().last() == match count {
+    0 => "The tapes agree."
+    1 => "1 discrepancy, for a difference of {total.difference}."
+    else => "{count} discrepancies, for a difference of {total.difference}."
+  }
+
+  expect first_entries.all(entry => entries_on(first).has(entry))
+  expect second_entries.all(entry => entries_on(second).has(entry))
+  if shows_all {
+    expect first_entries == entries_on(first)
+    expect second_entries.sorted_by(((line, _)) => line) == entries_on(second)
+  }
 }

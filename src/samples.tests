@@ -1,0 +1,20 @@
+// Helpers for tests that generate tapes, and read what's printed for them.
+import ./amount { Money }
+import ./keys { Key, Stroke }
+import ./machine { Machine }
+
+// Leaves out each key that would jam the machine, since most long lists of generated keys have one.
+pub fn runnable(pressed: [Key]) -> List<Stroke> {
+  var machine = Machine {}, strokes = List<Stroke>()
+  for key in pressed {
+    _ = machine.press(key) catch _ { continue }
+    strokes.push(Stroke { key })
+  }
+
+  strokes
+}
+
+// Reads a printed figure without the program's own reader.
+pub fn figure_in(printed: Str) -> Money {
+  Money.read(printed.replace(",", "").trim_prefix("+")) else panic("{printed} isn't a figure")
+}
