@@ -88,6 +88,11 @@ fn working_explanation(calculation: Calculation, line: Line) -> Text {
 }
 
 fn rounded_from(exact: Exact, line: Line) -> Text {
+  // A figure goes without a remark just when it's exact.
+  claim if line.figure is some(printed) {
+    result.is_empty() == (printed.units * exact.denominator == exact.numerator)
+  }
+
   figure = line.figure else panic("a result is printed")
   if exact.equals(figure) { "" } else { ", rounded from {exact.show()}" }
 }

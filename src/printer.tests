@@ -1,3 +1,7 @@
+import ./amount { Money }
+import ./keys { Key }
+import ./samples { figure_in, runnable }
+
 fn printed(typed: Str) -> Text { print(run(typing.read(typed))).trim_suffix("\n") }
 
 test "a tape is numbered and annotated, and its points line up" {
@@ -29,4 +33,63 @@ test "a result shows its working, and says if it was rounded" {
     6  -0.01  T  total of 1 item
     7   0.00  =  -0.01 x 0.00001, rounded from -0.000000...
     """
+}
+
+// What a line stands for before it's rounded, as a fraction of millionths.
+fn unrounded(key: Key, sum: Money, above: Money, memory: Money) -> (i128, i128)? {
+  match key {
+    :post(:plain(keyed), _) => (i128((keyed else above).units), 1)
+    :post(:calculated(calculation), _) | :equals(calculation) => match calculation {
+      :percent_of_sum(rate) => (i128(sum.units) * rate.units, 100_000_000)
+      :binary(keyed, operator, right) => {
+        left = i128((keyed else above).units)
+        match operator {
+          :times => (left * right.units, 1_000_000)
+          :times_percent => (left * right.units, 100_000_000)
+          :divided_by => (left * 1_000_000, i128(right.units))
+        }
+      }
+    }
+    :subtotal | :total => (i128(sum.units), 1)
+    :recall_memory => (i128(memory.units), 1)
+    :clear_memory | :direction(_) | :places(_) | :non_add => none
+  }
+}
+
+// This follows the tape by its printed figures, and never looks inside the machine.
+test "a printed figure is exact, or says what it was rounded from" (pressed: List<Key>) {
+  strokes = runnable(pressed)
+  ran = run(strokes)
+  text = print(ran)
+  rows = text.lines()
+  var sum: Money = 0, above: Money = 0, memory: Money = 0, has_entries = false
+  for at, stroke in strokes {
+    words = rows[at].words().list()
+    expect words[0] == "{at + 1}"
+    if stroke.key is :clear_memory { memory = 0 }
+    (numerator, denominator) = unrounded(stroke.key, sum, above, memory) else continue
+    figure = figure_in(words[1])
+    expect figure == ran.lines[at].figure
+
+    (_, remark) = rows[at].cut_text(", rounded from ")
+    expect (remark is none) == (figure.units * denominator == numerator)
+    if remark is some(exact) {
+      expect figure_in(exact.trim_suffix("...")).units == numerator / denominator
+      expect exact.ends_with("...") == (numerator % denominator != 0)
+      expect exact.starts_with("-") == (numerator < 0)
+    }
+
+    above = figure
+    match words[2] {
+      "+" => (sum, has_entries) = (sum + figure, true)
+      "-" => (sum, has_entries) = (sum - figure, true)
+      "T" => (sum, has_entries) = (0, false)
+      "M+" => memory += figure
+      "M-" => memory -= figure
+      else => {}
+    }
+  }
+
+  untotaled = rows[strokes.size..].map(row => figure_in(row.trim().cut(' ').0))
+  expect untotaled == if has_entries { [sum] } else { [] }
 }
