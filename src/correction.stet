@@ -23,6 +23,13 @@ pub fn Correction.apply(self, strokes: [Stroke]) -> List<Stroke> {
     }
   }
 
+  // A corrected line keeps its note, unless the new keys have one.
+  claim if succeeds and @change is :replace(keyed) and keyed.size > 0 {
+    spec kept = Stroke { ..keyed[0], note: strokes[@line - 1].note }
+    result[@line - 1..][..keyed.size]
+      == if keyed.all(stroke => stroke.note.is_empty()) { [kept] + keyed[1..] } else { keyed }
+  }
+
   if @line < 1 or @line - 1 + @removed() > strokes.size { fail NoSuchLine {} }
   at = @line - 1
   keyed: List<Stroke> = match @change {

@@ -4,6 +4,9 @@ import server/scenarios {
   write_file,
 }
 
+import ./keys { Key }
+import ./samples { runnable }
+
 const receipts = "10.00 +\n45.00 + # taxi\nS\n10% +\nT\n"
 
 fn with_tool(scene: fn()) {
@@ -96,6 +99,93 @@ test "a correction reruns what follows, and marks what changed" with scenarios {
       """
     expect run_command("remove a 6").stdout == "Line 6 was: T\n  70.4    sum so far of 3 items\n"
     expect run_command("show a") == run_command("run 10+ 54+ '#taxi' S 10%+ D0")
+  })
+}
+
+table Note  | typed: Str {
+  blank     | ""
+  taxi      | " # taxi"
+  like_keys | " # 5+ #2 T"
+}
+
+data Typed { key: Key, note: Note = :blank }
+type Few<T> = List<T> where it.size <= 8
+type Spot = Int where 0 <= it <= 30
+type Edit = add(Typed) | correct(Spot, Typed, Typed?) | insert(Spot, Typed, Typed?) | remove(Spot)
+
+fn keyed_in(lines: [Typed]) -> Text {
+  lines
+    .map(line => {
+      note = if line.key is :non_add and line.note is :blank { "#" } else { line.note.typed }
+      "{typing.key_text(line.key)}{note}\n"
+    })
+    .join("")
+}
+
+// Makes the edit in a plain list of lines. Returns the command, its keys and the first line's
+// index.
+fn make_edit(edit lines: List<Typed>, step: Edit) -> (Text, List<Typed>, Size)? {
+  match step {
+    :add(line) => {
+      lines.push(line)
+      ("add a", [line], lines.size - 1)
+    }
+    :insert(spot, line, next) => {
+      at = spot % (lines.size + 1)
+      keyed: List<Typed> = if next is some(second) { [line, second] } else { [line] }
+      lines = lines[..at] + keyed + lines[at..]
+      ("insert a {at + 1}", keyed, at)
+    }
+    _ if lines.is_empty() => none
+    :correct(spot, line, next) => {
+      at = spot % lines.size
+      keyed: List<Typed> = if next is some(second) { [line, second] } else { [line] }
+      note = if keyed.all(each => each.note is :blank) { lines[at].note } else { line.note }
+      lines = lines[..at] + [Typed { ..line, note }] + keyed[1..] + lines[at + 1..]
+      ("correct a {at + 1}", keyed, at)
+    }
+    :remove(spot) => {
+      at = spot % lines.size
+      _ = lines.remove(at)
+      ("remove a {at + 1}", [], at)
+    }
+  }
+}
+
+// Leaves out the padding, and what a correction says about the earlier tape.
+fn bare_lines(printed: Str) -> List<Text> {
+  printed.lines().filter(line => not line.starts_with("Line ")).map(line => {
+    (before, after) = line.cut_text("(was ")
+    "{before} {after?.cut(')').1 else ""}".words().list().join(" ")
+  })
+}
+
+test "after any corrections, the tape is the one that keying it right would give" (
+  pressed: Few<Key>,
+  steps: Few<Edit>,
+) with scenarios {
+  with_tool(() => {
+    var lines = runnable(pressed).map(stroke => Typed { key: stroke.key, note: :taxi })
+    write_file("a", "")
+    expect run_command("add a", input: keyed_in(lines)).exit_code == 0
+    for step in steps {
+      var edited = copy lines
+      (command, keyed, at) = make_edit(edit edited, step) else continue
+      saved = read_file("a")
+      outcome = run_command(command, input: keyed_in(keyed))
+      write_file("right", "")
+      right = run_command("add right", input: keyed_in(edited))
+      expect outcome.exit_code == right.exit_code
+      if right.exit_code == 0 {
+        expect read_file("a") == read_file("right")
+        expect run_command("show a") == right
+        expect bare_lines(outcome.stdout) == bare_lines(right.stdout)[at..]
+        lines = edited
+      } else {
+        expect outcome.exit_code == 2 and outcome.stdout.is_empty()
+        expect read_file("a") == saved
+      }
+    }
   })
 }
 
