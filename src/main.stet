@@ -35,6 +35,9 @@ data Outcome { printed: Text, exit_code: u8 = 0 }
 
 data Refusal { message: Text }
 
+// A tape is only written by io.update, which takes turns with other runs, and saves all or nothing.
+claim never uses files except [files.read, io.update]
+
 // Reads standard input if the command line has no keys.
 fn read_keys(words: [Text]) -> List<Stroke> {
   if words.is_empty() { return parse("standard input", io.read_stdin()) }
@@ -111,6 +114,14 @@ fn compare(first_file: cli.File, second_file: cli.File, options: CompareOptions)
 }
 
 fn perform(command: Command) -> Outcome {
+  claim if command is :run(_) | :show(_) | :compare(_, _, _) { io.update never called }
+  claim io.update.calls.size <= 1
+
+  // Nothing is refused once it has been saved, and nothing is reported done that wasn't saved.
+  claim if command is not :run(_) | :show(_) | :compare(_, _, _) {
+    succeeds == (io.update returned _)
+  }
+
   printed = match command {
     :run(words) => printer.print(run("the tape", read_keys(words)))
     :add(file, words) => add(file, read_keys(words))

@@ -250,6 +250,6 @@ test "two commands at once act as if one ran after the other" (
 }
 
 test "whatever fails, the tape is the old one or the new one" with scenarios {
-  command = each("add a 1+ 2+", "add new 1+", "correct a 1 3+", "remove a 1")
+  command = each("add a 1+ 2+", "add new 1+", "correct a 1 3+", "insert a 2 4+", "remove a 1")
   with_tool(() => check_all_or_nothing(command))
 }
