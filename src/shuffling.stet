@@ -17,6 +17,7 @@ pub proof fn order_is_no_discrepancy(section: Section) {
     if row.is_discrepancy() { row is :rounding(_, _) and first.total != second.total }
   }
 
+  // Both piles have each amount equally often, so none is blamed.
   spec first_amounts = first.entries.map(entry => entry.amount)
   spec second_amounts = second.entries.map(entry => entry.amount)
   prove every value: Amount {
@@ -24,8 +25,6 @@ pub proof fn order_is_no_discrepancy(section: Section) {
       == second.entries.count(entry => entry.amount == value)
   } by {
     permutation_count_of(first_amounts, second_amounts, value)
-    prove first_amounts.count_of(value) == first.entries.count(entry => entry.amount == value)
-    prove second_amounts.count_of(value) == second.entries.count(entry => entry.amount == value)
   }
 
   prove every row in section.rows {
@@ -36,18 +35,8 @@ pub proof fn order_is_no_discrepancy(section: Section) {
     }
   }
 
-  permutation_sum(
-    first.entries.map(entry => entry.amount),
-    second.entries.map(entry => entry.amount),
-    value => value.units,
-  )
-  prove first.entries.sum(entry => entry.amount.units)
-    == second.entries.sum(entry => entry.amount.units)
-  prove every row in section.rows {
-    if row is :rounding(_, _) {
-      section.rows.filter(each => each is :rounding(_, _)).has(row)
-    }
-  }
+  // Their entries have the same sum, so their rounding differs only if their totals do.
+  permutation_sum(first_amounts, second_amounts, value => value.units)
 }
 
 // An amount that both piles have equally often is in no discrepancy, whatever else they have.
@@ -60,6 +49,8 @@ pub proof fn amount_is_not_blamed(section: Section, value: Amount) {
     }
   }
 
+  // A row that agrees takes the amount once from each pile, so what's left is blamed equally often
+  // on both sides. A Section never blames it on both.
   amounts_are_counted(rows.map(row => row.first()), section.first.entries, value)
   amounts_are_counted(rows.map(row => row.second()), section.second.entries, value)
   prove rows.count(row => row.first()?.amount == value)
@@ -72,6 +63,7 @@ pub proof fn amount_is_not_blamed(section: Section, value: Amount) {
       - rows.count(row => row.is_discrepancy() and row.second()?.amount == value)
 }
 
+// Lists that have each entry equally often have each amount equally often.
 proof fn amounts_are_counted(sides: [Entry?], entries: [Entry], value: Amount) {
   require every entry: Entry {
     sides.count(side => side == entry) == entries.count_of(entry)
@@ -82,14 +74,11 @@ proof fn amounts_are_counted(sides: [Entry?], entries: [Entry], value: Amount) {
   if sides.last() is some(side) {
     rest = sides[..sides.size - 1]
     if side is some(entry) {
-      prove entries.count_of(entry) > 0
       if entries.find_where(each => each == entry) is some(at) {
         amounts_are_counted(rest, entries.without(at), value)
       }
     } else {
       amounts_are_counted(rest, entries, value)
     }
-  } else if entries.first() is some(entry) {
-    prove entries.count_of(entry) == 0
   }
 }

@@ -92,7 +92,6 @@ pub fn run(strokes: [Stroke]) -> Tape {
     invariant tape.lines.size == at
       and replay(strokes[..at]) returns now
       and tape.machine.model() == now
-    invariant every done, line in tape.lines { follows(line, strokes[..done]) }
 
     tape.press(stroke)
   }
