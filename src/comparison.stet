@@ -11,6 +11,8 @@ pub type Row =
   | rounding(Amount, Amount)
 
 pub fn Row.difference(self) -> Money {
+  claim if self is not :rounding(_, _) { result.units == units_of(@second()) - units_of(@first()) }
+
   match self {
     :pair(first, second) => second.amount - first.amount
     :only_first(entry) => -entry.amount
@@ -20,6 +22,13 @@ pub fn Row.difference(self) -> Money {
 }
 
 pub fn Row.is_discrepancy(self) -> Bool {
+  claim result
+    == if self is :rounding(first, second) {
+      first != second
+    } else {
+      @first()?.amount != @second()?.amount
+    }
+
   if self is :pair(_, _) | :rounding(_, _) { @difference() != 0 } else { true }
 }
 

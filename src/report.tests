@@ -147,12 +147,25 @@ fn entries_on(printed: Tape) -> List<(Int, Money)> {
   entries
 }
 
+// Both tapes total each pile but the last, so that they're often compared pile by pile.
+fn tape_of(piles: [List<(Key, KeyedOn)>], side: KeyedOn) -> Tape {
+  var pressed = List<Key>()
+  for at, pile in piles {
+    if at > 0 { pressed.push(:total) }
+    for (key, on) in pile {
+      if on == side or on is :both { pressed.push(key) }
+    }
+  }
+
+  tape.run(runnable(pressed))
+}
+
 test "the printed B - A column adds up to the printed difference" (
-  keyed: List<(Key, KeyedOn)>,
-  as_one_pile: Bool,
+  piles: List<List<(Key, KeyedOn)>>,
 ) {
-  first = tape.run(runnable(keyed.filter(((_, on)) => on is not :second).map(((key, _)) => key)))
-  second = tape.run(runnable(keyed.filter(((_, on)) => on is not :first).map(((key, _)) => key)))
+  first = tape_of(piles, :first)
+  second = tape_of(piles, :second)
+  as_one_pile = each(false, true)
 
   // It's proved that only an overflow is refused.
   found = comparison.compare(first, second, as_one_pile) catch _ { return }
