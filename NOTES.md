@@ -11,6 +11,8 @@
   sum of its piles' totals.
 - **Which tapes are "addition tapes"?** Any tape can be compared. Its entries are the figures marked
   + or -, however they were worked out. Memory, subtotals and results marked = aren't compared.
+- **Should `compare` mention rounding that's the same on both tapes?** It doesn't, since that's no
+  discrepancy. So two tapes of just `1.005+` agree at 1.01, and only keying T says "rounded from".
 
 ## Rules that must always hold
 1. Every subtotal and total equals the entries above it, back to the last total, under the rounding

@@ -78,19 +78,50 @@ The exit code is 0 for success, 1 if `compare` found a discrepancy, 2 for an err
 work was done but couldn't be printed.
 
 ## What's proved
+The proofs start from keystrokes that have been read, and stop at the figures and rows that are to
+be printed. They're about runs that end without a panic.
+
+Adding:
 - Every subtotal and total equals the entries above it, back to the last total, under the rounding
-  switch then in force.
-- The discrepancies found between two tapes add up to exactly the difference in their totals, for
-  each pile and for the whole, however the entries were aligned. Rounding is a discrepancy of its
-  own, and accounts for less than 1 of any pile's total.
-- A keyed amount goes into the sum or the memory to its last digit, and is refused just when the
-  result wouldn't fit.
-- A product, quotient or percentage of two figures is rounded once, from its exact value.
-- A correction changes only its own line's keystrokes, and a tape is run from just its keystrokes.
+  switch then in force. MR equals the M+ and M- lines above it, back to the last MC.
+- A keyed amount goes into the sum or the memory to its last digit. Only an entry or T changes the
+  sum, and only M+, M- or MC changes the memory.
+- A percentage is of the unrounded sum, and a first amount that's left out is the last figure
+  printed. A product, quotient or percentage is rounded once, from its exact value.
+- A tape stops only at the first line that overflows, divides by zero, has no figure above to use,
+  or takes a percentage of no entries. src/model.stet says all that each key does.
+
+Correcting:
+- A correction changes only its own line's keystrokes, and keeps the note unless the new keys have
+  one. A tape is run from just its keystrokes.
+- `run`, `show` and `compare` write no file. The other commands save once at most, by Stet's
+  `io.update`, and are never refused after that has succeeded.
+
+Comparing:
+- The piles that are compared hold just the tapes' + and - lines, with their own line numbers and
+  amounts. Each entry is in just one row. The only other row is for rounding, and holds what each
+  total differs by from its entries.
+- The discrepancies add up to exactly the difference in the totals, for each pile and for the whole.
+  So tapes with different totals always have one. Choosing the rows to print leaves out none.
+- An amount that's in both piles equally often is in no discrepancy. So a pile's amounts in another
+  order show none, unless they were rounded to another total.
+- Two tapes that run are refused only if a pile's total, or the running sum of those, overflows.
+
+## What's checked on every run
+- That the entries which Stet's diff library pairs are equal, and that no entry is paired twice. If
+  not, `compare` stops with a panic. The proof about shuffled piles rests on this check.
 
 ## What's only tested
-- Reading keys, writing the file, and printing tapes and comparisons with their annotations.
-- Which figures a calculation picks up, and recalling and clearing the memory.
-- Aligning entries and naming causes, that each entry is listed once, and that a shuffled pile
-  shows no discrepancy.
+On generated inputs, as well as examples:
+- Reading keys and writing the file, and that a sign before an amount is refused.
+- That the printed B - A column adds up to the printed difference, and that each printed entry is
+  the one on its tape.
+- That a printed figure is exact, or says what it was rounded from.
+- That after any corrections, the file and the printed tape are what keying it right would give, and
+  that a refused one leaves the file alone.
+- Recognizing swapped digits and slipped points.
+
+On examples:
+- The other annotations, such as "(was 55.00)", the exit codes, which unequal amounts are put side by
+  side, and the causes that are named.
 - That a crash, a failing disk or two commands at once leave a whole tape and lose no saved entry.
