@@ -187,12 +187,6 @@ fn make_rows(first: [Entry], second: [Entry], partners: [Size?]) -> List<Row> {
       rows.count(row => row.first() == each) == first[..at].count_of(each)
     }
 
-    invariant every each: Entry {
-      rows.count(row => row.second() == each) + unpaired.count_of(some(each))
-        == second.count_of(each)
-    }
-
-    invariant unpaired.size == second.size
     invariant every other, left in unpaired {
       left == if partners[..min(at, partners.size)].has(other) { none } else { some(second[other]) }
     }
@@ -206,10 +200,6 @@ fn make_rows(first: [Entry], second: [Entry], partners: [Size?]) -> List<Row> {
   }
 
   for at, left in unpaired {
-    invariant every each: Entry {
-      rows.count(row => row.first() == each) == first.count_of(each)
-    }
-
     invariant every each: Entry {
       rows.count(row => row.second() == each) + unpaired[at..].count_of(some(each))
         == second.count_of(each)

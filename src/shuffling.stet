@@ -53,14 +53,6 @@ pub proof fn amount_is_not_blamed(section: Section, value: Amount) {
   // on both sides. A Section never blames it on both.
   amounts_are_counted(rows.map(row => row.first()), section.first.entries, value)
   amounts_are_counted(rows.map(row => row.second()), section.second.entries, value)
-  prove rows.count(row => row.first()?.amount == value)
-    == section.first.entries.count(entry => entry.amount == value)
-  prove rows.count(row => row.second()?.amount == value)
-    == section.second.entries.count(entry => entry.amount == value)
-  prove rows.count(row => row.first()?.amount == value)
-      - rows.count(row => row.second()?.amount == value)
-    == rows.count(row => row.is_discrepancy() and row.first()?.amount == value)
-      - rows.count(row => row.is_discrepancy() and row.second()?.amount == value)
 }
 
 // Lists that have each entry equally often have each amount equally often.
