@@ -122,6 +122,7 @@ On generated inputs, as well as examples:
 - Recognizing swapped digits and slipped points.
 
 On examples:
+- That each command passes its own files and options to the proved code.
 - The other annotations, such as "(was 55.00)", the exit codes, which unequal amounts are put side by
   side, and the causes that are named.
 - That a crash, a failing disk or two commands at once leave a whole tape and lose no saved entry.
