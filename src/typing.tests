@@ -46,6 +46,11 @@ test "a key that ends a figure needs no space after it" (figure: Figure, posting
   expect tidied("{key.replace(" ", "")}{space}.5+") == "{key}\n0.50 +\n"
 }
 
+test "an amount that touches D0 isn't taken for the number of decimals" {
+  expect mistake("1+ D05+ T") == `1: there's no key called "D05"`
+  expect mistake("1+ D00+ T") == `1: there's no key called "D00"`
+}
+
 test "a calculation is one keystroke" {
   expect tidied("3X4.25+ 8 %- x 15 % = 1/3=") == "3 x 4.25 +\n8% -\nx 15% =\n1 / 3 =\n"
   expect mistake("2x3x4=") == `1: "2x3" needs +, - or = after it`
