@@ -1,3 +1,5 @@
+import ./amount { Money }
+
 fn tidied(text: Str) -> Text { write(read(text)) }
 
 fn mistake(text: Str) -> Text {
@@ -44,6 +46,20 @@ test "a key that ends a figure needs no space after it" (figure: Figure, posting
   key = key_text(:post(figure, posting))
   space = if key == "+" or key == "-" { " " } else { "" }
   expect tidied("{key.replace(" ", "")}{space}.5+") == "{key}\n0.50 +\n"
+}
+
+// Keys that end in a digit are tried every time, and so are short amounts, which look like part of
+// them.
+test "an amount is read whole or refused, whatever key it touches" (drawn: Key, value: Keyed) {
+  padding = each("", "0")
+  for key in [drawn] + List.filled_by(7, places => Key.places(places)) {
+    for keyed in [value] + List.filled_by(10, digit => Money.units(digit * 1_000_000)) {
+      typed = "{key_text(key).replace(" ", "")}{padding}{amount.show(keyed, 0)}+"
+      strokes = read(typed) catch _ { continue }
+      expect strokes.last() == Stroke { key: :post(:plain(keyed), :add) }
+      expect strokes[..strokes.size - 1] == read(key_text(key))
+    }
+  }
 }
 
 test "an amount that touches D0 isn't taken for the number of decimals" {
