@@ -151,7 +151,9 @@ fn named_key(name: Str) -> Key? {
     "T" => :total
     "MR" => :recall_memory
     "MC" => :clear_memory
-    _ if name.strip_prefix("D") is some(digit) => :places(try Places.of(try digit.to_int()))
+    // Just one digit, so that `D05+` is refused and isn't taken for `D5 +`.
+    _ if name.strip_prefix("D") is some(digit) and digit.size == 1 =>
+      :places(try Places.of(try digit.to_int()))
     else => :direction(try Direction.all.first_where(direction => direction.key == name))
   }
 }
