@@ -16,6 +16,10 @@ test "a note belongs to the key before it, or has a line of its own" {
   expect tidied("# March\n1+ 2+ #taxi #2 \n#") == "# March\n1.00 +\n2.00 + # taxi #2\n#\n"
 }
 
+test "a note ends at a carriage return" {
+  expect tidied("1+ #taxi\r2+\r3+\rT\r") == "1.00 + # taxi\n2.00 +\n3.00 +\nT\n"
+}
+
 test "a mistake is named, with its line" {
   expect mistake("1+\n\n2 S") == `3: "2" needs + or - after it`
   expect mistake("1+ 2") == `1: "2" needs + or - after it`
