@@ -20,6 +20,26 @@ test "a note ends at a carriage return" {
   expect tidied("1+ #taxi\r2+\r3+\rT\r") == "1.00 + # taxi\n2.00 +\n3.00 +\nT\n"
 }
 
+// All that Unicode ends a line with.
+const line_ends: List<Text> = [
+  "\n",
+  "\r\n",
+  "\r",
+  "\u{b}",
+  "\u{c}",
+  "\u{85}",
+  "\u{2028}",
+  "\u{2029}",
+]
+
+test "a note hides no key on a later line, however lines end" (pressed: List<Key>) {
+  line_end = each(line_ends)
+  strokes = pressed.map(key => Stroke { key, note: "taxi" })
+  typed = write(strokes).replace("\n", line_end)
+  expect read(typed) == strokes
+  expect mistake("{typed}Q") == "{strokes.size + 1}: there's no key called \"Q\""
+}
+
 test "a mistake is named, with its line" {
   expect mistake("1+\n\n2 S") == `3: "2" needs + or - after it`
   expect mistake("1+ 2") == `1: "2" needs + or - after it`
