@@ -28,6 +28,7 @@
   `S-3+`. To use the figure above and then key an amount, leave a space: `S - 3+`.
 - `D0` to `D6` need a space before an amount, so `D05+` is refused.
 - Commas in an amount have to mark thousands, so `12,50` is refused. Keys may be in either case.
+- A line, and so a note, ends at LF, CR, CR LF or any other of Unicode's line ends.
 - A line has one operation. A longer calculation goes on from the figure above: `2x3= x4+`.
 - `8%+` is a percentage of the unrounded sum, with any earlier percentage in it. It's refused if the
   pile has no entries yet.

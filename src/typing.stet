@@ -15,7 +15,7 @@ const in_word = ascii_set_where(byte => byte.is_letter())
 // Reads any number of keystrokes to a line. Fails with a Mistake.
 pub fn read(text: Str) -> List<Stroke> {
   var strokes = List<Stroke>()
-  for at, line in text.trim_prefix("\u{feff}").lines() {
+  for at, line in with_plain_line_ends(text).trim_prefix("\u{feff}").lines() {
     strokes += read_line(line) catch e { fail Mistake { line: at + 1, message: e.message } }
   }
 
@@ -57,6 +57,16 @@ fn calculation_text(calculation: Calculation) -> Text {
       "{first}{operator.key} {amount.show(right, 0)}{operator.suffix}"
     }
   }
+}
+
+// Whatever an editor shows as the end of a line has to end a note, or the note would hide entries.
+fn with_plain_line_ends(text: Str) -> Text {
+  var plain = text.replace("\r\n", "\n")
+  for line_end in ["\r", "\u{b}", "\u{c}", "\u{85}", "\u{2028}", "\u{2029}"] {
+    plain = plain.replace(line_end, "\n")
+  }
+
+  plain
 }
 
 // A note runs from # to the end of the line, and belongs to the key before it.

@@ -104,7 +104,9 @@ test "every key reads back as it was written" (pressed: List<Key>) {
 }
 
 test "any note reads back as it was typed" (key: Key, note: Text) {
-  strokes = read("{key_text(key)} #{note.replace("\n", " ")}")
+  var one_line = copy note
+  for line_end in line_ends { one_line = one_line.replace(line_end, " ") }
+  strokes = read("{key_text(key)} #{one_line}")
   expect strokes.size == 1
   expect read(write(strokes)) == strokes
 }
