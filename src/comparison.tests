@@ -1,6 +1,7 @@
 import random
 import ./amount { Keyed }
 import ./rounding { Direction }
+import ./slips
 import ./typing
 
 fn compare_typed(first: Str, second: Str) -> Comparison {
@@ -93,4 +94,34 @@ test "an extra receipt is the only discrepancy in a shuffled pile" (
   rng.shuffle(edit keyed)
   expect differences(compare_typed(in_order, "D6 {keyed.join(" ")} T"))
     == differences(compare_typed("D6", "D6 {extra.keys}"))
+}
+
+fn receipt_amount(receipt: Receipt) -> Amount {
+  piles.split(tape.run(typing.read(receipt.keys)))[0].entries[0].amount
+}
+
+fn discrepancies(first: [Receipt], second: [Receipt]) -> List<Row> {
+  compare_typed(
+    "{first.map(receipt => receipt.keys).join(" ")} D6 T",
+    "{second.map(receipt => receipt.keys).join(" ")} D6 T",
+  ).sections[0].rows.filter(row => row.is_discrepancy())
+}
+
+test "one slip is one discrepancy, however many receipts are equal" (receipts: List<Receipt>) {
+  is_turned_over = each(false, true)
+  for at, right in receipts {
+    for wrong in Receipt.all {
+      if slips.between(receipt_amount(right), receipt_amount(wrong)) is none { continue }
+      var keyed = copy receipts
+      keyed[at] = wrong
+      if is_turned_over { keyed.reverse() }
+      found = discrepancies(receipts, keyed)
+      expect found is [:pair(_, _)]
+      [:pair(first, second)] = found else panic("this was just tested")
+      expect (first.amount, second.amount) == (receipt_amount(right), receipt_amount(wrong))
+
+      // A pile that's turned over may read as well forward, with the slip on another line.
+      if not is_turned_over { expect (first.line, second.line) == (at + 1, at + 1) }
+    }
+  }
 }
