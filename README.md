@@ -108,8 +108,8 @@ Comparing:
 - Two tapes that run are refused only if a pile's total, or the running sum of those, overflows.
 
 ## What's checked on every run
-- That the entries which Stet's diff library pairs are equal, and that no entry is paired twice. If
-  not, `compare` stops with a panic. The proof about shuffled piles rests on this check.
+- That no entry is paired twice. If one is, `compare` stops with a panic. The proof about shuffled
+  piles rests on this check.
 
 ## What's only tested
 On generated inputs, as well as examples:
@@ -119,7 +119,8 @@ On generated inputs, as well as examples:
 - That a printed figure is exact, or says what it was rounded from.
 - That after any corrections, the file and the printed tape are what keying it right would give, and
   that a refused one leaves the file alone.
-- Recognizing swapped digits and slipped points.
+- Recognizing swapped digits and slipped points, and that one slip in a pile that's in the same or
+  the opposite order is one discrepancy, however many receipts are equal.
 
 On examples:
 - That each command passes its own files and options to the proved code.

@@ -40,8 +40,8 @@ pub fn partners(first: [Entry], second: [Entry]) -> List<Size?> {
   )
 
   // Gaps of the same size probably hold the same receipts.
-  first_sizes = sizes(gaps.first)
-  second_sizes = sizes(gaps.second)
+  first_sizes = counts(gaps.first)
+  second_sizes = counts(gaps.second)
   matching.pair_by(
     at => {
       gap = gaps.first[at]
@@ -117,8 +117,8 @@ spec fn Matching.pairs_agree(self, first: [Amount], second: [Amount]) -> Bool {
   }
 }
 
-// The entries that agree and are in order cut both piles into gaps, and each belongs to the gap
-// that it ends. This has the number of each entry's gap.
+// The entries that line up in order cut both piles into gaps, and each belongs to the gap that it
+// ends. This has the number of each entry's gap.
 data Gaps { first: List<Int>, second: List<Int> }
 
 // A pile that's turned over as it's added is in reverse order the second time, so this tries both.
@@ -127,17 +127,19 @@ fn Matching.pair_in_order(edit self, first: [Amount], second: [Amount]) -> Gaps 
   proved require @pairs_agree(first, second)
   claim @extends(old self) and @pairs_agree(first, second)
 
-  forward = diff.items(first, second)
-  backward = diff.items(first, second.reversed())
-  is_reversed = backward.size < forward.size
+  meant = meant_amounts(first, second)
+  first_meant = first.map(value => meant.get(value) else value)
+  second_meant = second.map(value => meant.get(value) else value)
+  forward = diff.items(first_meant, second_meant)
+  backward = diff.items(first_meant, second_meant.reversed())
+  is_reversed = closeness(backward, first, second.reversed()) > closeness(forward, first, second)
   var gaps = Gaps { first: List.filled(first.size, 0), second: List.filled(second.size, 0) }
   var gap = 0
   for change in if is_reversed { backward } else { forward } {
     match change {
       :same(at, other) => {
         partner = if is_reversed { second.size - 1 - other } else { other }
-        if first[at] != second[partner] { panic("diff only calls equal items the same") }
-        @pair(at, partner)
+        if first[at] == second[partner] { @pair(at, partner) }
         gaps.first[at] = gap
         gaps.second[other] = gap
         gap += 1
@@ -149,6 +151,34 @@ fn Matching.pair_in_order(edit self, first: [Amount], second: [Amount]) -> Gaps 
 
   if is_reversed { gaps.second.reverse() }
   gaps
+}
+
+// Maps an amount that the second pile has too often to one that the first has too often, where one
+// slip could explain both. Lining up the piles as if those were equal keeps a slip in its place.
+// Otherwise `45+ 45+` and `54+ 45+` could be lined up by the first 45, with the second left over.
+fn meant_amounts(first: [Amount], second: [Amount]) -> Map<Amount, Amount> {
+  first_counts = counts(first)
+  second_counts = counts(second)
+  var meant = Map<Amount, Amount>()
+  for value, count in first_counts {
+    if count <= (second_counts.get(value) else 0) { continue }
+    for other in miskeyed(value) {
+      if (second_counts.get(other) else 0) <= (first_counts.get(other) else 0) { continue }
+
+      // Without a twin in the other pile, neither can be lined up in the wrong place.
+      if second_counts.has(value) or first_counts.has(other) { meant[other] = value }
+    }
+  }
+
+  meant
+}
+
+// How many entries line up, and how many of those are equal.
+fn closeness(changes: [diff.ItemChange], first: [Amount], second: [Amount]) -> (Int, Int) {
+  (
+    changes.count(change => change is :same(_, _)),
+    changes.count(change => change is :same(at, other) and first[at] == second[other]),
+  )
 }
 
 // Pairs each free first entry with the earliest free second entry for the same amount. Unlike the
@@ -244,8 +274,8 @@ fn doubled(amounts: [Amount], others: [Amount]) -> List<Bool> {
   })
 }
 
-fn sizes(gaps: [Int]) -> Map<Int, Int> {
-  var counts = Map<Int, Int>()
-  for gap in gaps { counts.increment(gap) }
-  counts
+fn counts<T: Key + Copy>(items: [T]) -> Map<T, Int> {
+  var found = Map<T, Int>()
+  for item in items { found.increment(item) }
+  found
 }

@@ -55,8 +55,8 @@ test "piles are totaled one by one, and entries that agree are shown on request"
 test "a slip in the first of two equal receipts is named as a slip" {
   expect reported("71.83+ #Monday\n71.83+ #Tuesday", "71.38+ 71.83+") == """
      Line    A     Line    B     B - A
-        1   71.83     1   71.38  -0.45  swapped digits # Monday
-    Total  143.66        143.21  -0.45
+        1   71.83     1   71.38     -0.45  swapped digits # Monday
+    Total  143.66        143.21     -0.45
 
     1 discrepancy, for a difference of -0.45.
     """
