@@ -62,6 +62,16 @@ test "a slip in the first of two equal receipts is named as a slip" {
     """
 }
 
+test "rounding that's the same on both tapes is shown, and is no discrepancy" {
+  expect reported("1.005+", "1.005+") == """
+     Line   A      Line   B      B - A
+           +0.005        +0.005            rounding of the total
+    Total   1.01          1.01       0.00
+
+    The tapes agree.
+    """
+}
+
 test "empty tapes agree" { expect reported("", "T").ends_with("The tapes agree.") }
 
 type Blunder = omit | double | swap | slide | sign
