@@ -40,6 +40,14 @@ fn listed_rows(section: Section, shows_all: Bool) -> List<Row> {
   claim result.filter(row => row.is_discrepancy())
     == section.rows.filter(row => row.is_discrepancy())
 
+  // A total that isn't just the sum of its entries always says so.
+  spec first = section.first
+  spec second = section.second
+  claim if first.entries.sum(entry => entry.amount.units) != first.total.units
+      or second.entries.sum(entry => entry.amount.units) != second.total.units {
+    result.has(:rounding(first.rounding, second.rounding))
+  }
+
   section.rows.filter(row => row.is_discrepancy() or (shows_all and row is :pair(_, _)))
 }
 

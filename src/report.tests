@@ -226,6 +226,10 @@ test "the printed B - A column adds up to the printed difference" (
   expect first_entries.all(entry => entries_on(first).has(entry))
   expect second_entries.all(entry => entries_on(second).has(entry))
   if shows_all {
+    // Each tape's own column adds up to its total too.
+    listed = rows.filter(row => row.label != "Total" and not row.label.starts_with("Pile"))
+    expect listed.sum(row => figure_or_zero(row.first)) == found.first_total
+    expect listed.sum(row => figure_or_zero(row.second)) == found.second_total
     expect first_entries == entries_on(first)
     expect second_entries.sorted_by(((line, _)) => line) == entries_on(second)
   }
