@@ -11,8 +11,6 @@
   sum of its piles' totals.
 - **Which tapes are "addition tapes"?** Any tape can be compared. Its entries are the figures marked
   + or -, however they were worked out. Memory, subtotals and results marked = aren't compared.
-- **Should `compare` mention rounding that's the same on both tapes?** It doesn't, since that's no
-  discrepancy. So two tapes of just `1.005+` agree at 1.01, and only keying T says "rounded from".
 
 ## Rules that must always hold
 1. Every subtotal and total equals the entries above it, back to the last total, under the rounding
@@ -41,6 +39,8 @@
   to a line and no blank lines.
 - A total with no entries above it isn't a pile. `compare` refuses a tape whose piles overflow as
   their totals are added up.
+- `compare` lists the rounding of a total even if it's the same on both tapes, when it's no
+  discrepancy.
 - An extra copy of an amount is called a double entry if it's next to its twin. Further off, it's
   reported as either that or an omission.
 - Two amounts that fit both a slipped point and swapped digits, as 0.05 and 0.50 do, are called a

@@ -102,7 +102,8 @@ Comparing:
   amounts. Each entry is in just one row. The only other row is for rounding, and holds what each
   total differs by from its entries.
 - The discrepancies add up to exactly the difference in the totals, for each pile and for the whole.
-  So tapes with different totals always have one. Choosing the rows to print leaves out none.
+  So tapes with different totals always have one. Choosing the rows to print leaves out none,
+  nor the rounding of a total that differs from its entries.
 - An amount that's in both piles equally often is in no discrepancy. So a pile's amounts in another
   order show none, unless they were rounded to another total.
 - Two tapes that run are refused only if a pile's total, or the running sum of those, overflows.
@@ -114,8 +115,8 @@ Comparing:
 ## What's only tested
 On generated inputs, as well as examples:
 - Reading keys and writing the file, and that a sign before an amount is refused.
-- That the printed B - A column adds up to the printed difference, and that each printed entry is
-  the one on its tape.
+- That the printed B - A column adds up to the printed difference, that with `--all` A and B add up
+  to their totals, and that each printed entry is the one on its tape.
 - That a printed figure is exact, or says what it was rounded from.
 - That after any corrections, the file and the printed tape are what keying it right would give, and
   that a refused one leaves the file alone.

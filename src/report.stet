@@ -9,7 +9,7 @@ import ./tape { Tape }
 
 pub data Named { name: Str, tape: read Tape }
 
-// Lists the discrepancies, and with `shows_all` the entries that agree too.
+// Lists the discrepancies and any rounding, and with `shows_all` the entries that agree too.
 pub fn print(comparison: Comparison, first: Named, second: Named, shows_all: Bool) -> Text {
   var table: List<List<Text>> = [["Line", "A", "Line", "B", "B - A"]]
   for at, section in comparison.sections {
@@ -48,7 +48,15 @@ fn listed_rows(section: Section, shows_all: Bool) -> List<Row> {
     result.has(:rounding(first.rounding, second.rounding))
   }
 
-  section.rows.filter(row => row.is_discrepancy() or (shows_all and row is :pair(_, _)))
+  section.rows.filter(row => is_listed(row, shows_all))
+}
+
+fn is_listed(row: Row, shows_all: Bool) -> Bool {
+  if row is :rounding(first, second) {
+    first != 0 or second != 0
+  } else {
+    shows_all or row.is_discrepancy()
+  }
 }
 
 fn verdict(comparison: Comparison) -> Text {
