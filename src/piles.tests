@@ -19,3 +19,8 @@ test "a total that only just fits isn't refused" {
   expect merge(piles_of("D6 999999999999+ T .999999+")).total == 999_999_999_999.999999
   expect merge(piles_of("CUT 999999999999.999-")).total == -999_999_999_999.99
 }
+
+test "a total that fits isn't refused for the order of its piles" {
+  expect merge(piles_of("999999999999+ T 5- T 1+ T")).total == 999_999_999_995
+  expect merge(piles_of("999999999999+ T 1+ T 5- T")).total == 999_999_999_995
+}
