@@ -81,10 +81,9 @@ pub spec fn is_merged(whole: SeenPile, piles: [SeenPile]) -> Bool {
     and whole.total == piles.sum(pile => pile.total)
 }
 
-// Whether the machine could add up these piles' totals, one after another.
+// Whether every total that a comparison prints fits in the machine.
 pub spec fn can_total(piles: [SeenPile]) -> Bool {
-  (every pile in piles { fits(pile.total) })
-    and every done in 0..=piles.size { fits(piles[..done].sum(pile => pile.total)) }
+  (every pile in piles { fits(pile.total) }) and fits(piles.sum(pile => pile.total))
 }
 
 // Leaves out a pile with no entries, since people press T to show that the machine is clear.
