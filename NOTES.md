@@ -37,8 +37,8 @@
 - A corrected line keeps its note, unless the new keys have one. The file keeps no earlier versions.
 - LINE is a line of the printed tape. Saving rewrites a hand-edited file to match, with one keystroke
   to a line and no blank lines.
-- A total with no entries above it isn't a pile. `compare` refuses a tape whose piles overflow as
-  their totals are added up.
+- A total with no entries above it isn't a pile. `compare` refuses a tape if the sum of its piles'
+  totals overflows.
 - `compare` lists the rounding of a total even if it's the same on both tapes, when it's no
   discrepancy.
 - An extra copy of an amount is called a double entry if it's next to its twin. Further off, it's

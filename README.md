@@ -106,7 +106,7 @@ Comparing:
   nor the rounding of a total that differs from its entries.
 - An amount that's in both piles equally often is in no discrepancy. So a pile's amounts in another
   order show none, unless they were rounded to another total.
-- Two tapes that run are refused only if a pile's total, or the running sum of those, overflows.
+- Two tapes that run are refused only if the total of a pile, or of a whole tape, overflows.
 
 ## What's checked on every run
 - That no entry is paired twice. If one is, `compare` stops with a panic. The proof about shuffled

@@ -1,5 +1,5 @@
 // Divides a tape into the piles of entries that its totals add up.
-import ./amount { Amount, fits }
+import ./amount { Amount, Money, fits }
 import ./keys { Key }
 import ./rounding { is_rounded, rounded }
 import ./tape { Line, Tape, entries_since_total, switch_after }
@@ -134,12 +134,21 @@ pub fn merge(piles: [Pile]) -> Pile {
     result.rounding.units == piles.sum(pile => pile.rounding.units)
   }
 
-  var entries = List<Entry>(), rounding: Amount = 0, total: Amount = 0
-  for pile in piles {
+  // On the way to a total that fits, the sum may be far too large for the machine.
+  var entries = List<Entry>(), rounding: Amount = 0, units: i128 = 0
+  for at, pile in piles {
+    invariant entries.map(entry => entry.seen())
+      == piles[..at].map(each => each.seen()).flat_map(each => each.entries)
+    invariant units == piles[..at].sum(each => each.total.units)
+    invariant rounding.units == piles[..at].sum(each => each.rounding.units)
+    invariant entries.sum(entry => entry.amount.units) + rounding.units == units
+
     entries.extend(pile.entries)
     rounding += pile.rounding
-    total = Amount.of(total + pile.total) else fail TotalOverflow {}
+    units += pile.total.units
   }
 
+  money = Money.units(Int.of(units) else fail TotalOverflow {})
+  total = Amount.of(money) else fail TotalOverflow {}
   Pile { entries, rounding, total }
 }

@@ -24,3 +24,9 @@ test "a total that fits isn't refused for the order of its piles" {
   expect merge(piles_of("999999999999+ T 5- T 1+ T")).total == 999_999_999_995
   expect merge(piles_of("999999999999+ T 1+ T 5- T")).total == 999_999_999_995
 }
+
+test "piles may add up to more than an Int holds on the way" {
+  large = "999999999999+ T ".repeat(10)
+  expect merge(piles_of("{large} {large.replace("+", "-")} 1+")).total == 1
+  expect merge(piles_of(large)) fails TotalOverflow {}
+}
