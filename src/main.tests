@@ -1,7 +1,7 @@
 // These tests run the real main on a simulated machine.
 import server/scenarios {
-  CommandResult, check_all_or_nothing, check_concurrent, read_file, run_command, start_command,
-  write_file,
+  CommandResult, check_all_or_nothing, check_concurrent, main_host, read_file, run_command,
+  start_command, write_file,
 }
 
 import ./keys { Key }
@@ -252,4 +252,16 @@ test "two commands at once act as if one ran after the other" (
 test "whatever fails, the tape is the old one or the new one" with scenarios {
   command = each("add a 1+ 2+", "add new 1+", "correct a 1 3+", "insert a 2 4+", "remove a 1")
   with_tool(() => check_all_or_nothing(command))
+}
+
+test "a save that fails after the tape has changed says so" with scenarios {
+  with_tool(() => {
+    // The new file is synced and renamed, and then its folder can't be synced.
+    main_host().edit_disk(disk => disk.syncs_before_failure = 1)
+    outcome = run_command("add a 1+")
+    expect read_file("a") == receipts + "1.00 +\n"
+    expect outcome == refused(
+      `"a": the system reported an error. The tape may have changed, so show it before you try again`
+    )
+  })
 }
