@@ -249,9 +249,24 @@ test "two commands at once act as if one ran after the other" (
   with_tool(() => check_concurrent(first.arguments, second.arguments))
 }
 
+const saving_commands: List<Text> = [
+  "add a 1+ 2+", "add new 1+", "correct a 1 3+", "insert a 2 4+", "remove a 1",
+]
+
 test "whatever fails, the tape is the old one or the new one" with scenarios {
-  command = each("add a 1+ 2+", "add new 1+", "correct a 1 3+", "insert a 2 4+", "remove a 1")
+  command = each(saving_commands)
   with_tool(() => check_all_or_nothing(command))
+}
+
+test "whatever fails, an error with no warning means that nothing changed" with scenarios {
+  command = each(saving_commands)
+  with_tool(() => {
+    var outcome = CommandResult {}
+    simulate(() => outcome = run_command(command))
+    if outcome.exit_code == 2 and not outcome.stderr.contains("may have changed") {
+      expect read_file("a") == receipts and read_file("new") is none
+    }
+  })
 }
 
 test "a save that fails after the tape has changed says so" with scenarios {
