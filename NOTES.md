@@ -34,6 +34,8 @@
 - `add` prints only the new lines, and a correction only the lines from its own onward. A tape with
   entries after its last total ends with their unrounded sum.
 - A correction is refused whole if any line of the corrected tape can't be run.
+- If saving fails, the error says that the tape may have changed, since a disk can fail after the new
+  file is in place. Any other error leaves the tape as it was.
 - A corrected line keeps its note, unless the new keys have one. The file keeps no earlier versions.
 - LINE is a line of the printed tape. Saving rewrites a hand-edited file to match, with one keystroke
   to a line and no blank lines.

@@ -128,3 +128,4 @@ On examples:
 - The other annotations, such as "(was 55.00)", the exit codes, which unequal amounts are put side by
   side, and the causes that are named.
 - That a crash, a failing disk or two commands at once leave a whole tape and lose no saved entry.
+- That an error leaves the tape as it was, unless it says that the tape may have changed.

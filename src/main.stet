@@ -63,16 +63,32 @@ fn run(name: Str, strokes: [Stroke]) -> Tape {
 
 fn load(file: cli.File) -> Tape { run(file.text(), parse(file.text(), io.read(file.path()))) }
 
-fn add(file: cli.File, added: [Stroke]) -> Text {
-  var printed = ""
+data Rerun { strokes: List<Stroke>, printed: Text }
+
+// Saves the keystrokes that `change` makes of the file's contents, and returns what to print.
+fn save(file: cli.File, change: readonly fn([u8]?) -> Rerun fails Refusal | io.Error) -> Text {
+  var printed = "", is_saving = false
   io.update(file.path(), contents => {
+    rerun = change(contents)
+    printed = rerun.printed
+    is_saving = true
+    typing.write(rerun.strokes).into_bytes()
+  }) catch io.Error(error) {
+    // The disk can fail once the new file is in place, and trying again would then do it twice.
+    if not is_saving { fail error }
+    fail Refusal { message: "{error}. The tape may have changed, so show it before you try again" }
+  }
+
+  printed
+}
+
+fn add(file: cli.File, added: [Stroke]) -> Text {
+  save(file, contents => {
     earlier = parse(file.text(), contents else [])
     strokes = earlier + added
     printed = printer.print(run("not saved: {file.text()}", strokes), earlier.size)
-    typing.write(strokes).into_bytes()
+    Rerun { strokes, printed }
   })
-
-  printed
 }
 
 fn correct(file: cli.File, correction: Correction) -> Text {
@@ -80,8 +96,7 @@ fn correct(file: cli.File, correction: Correction) -> Text {
     fail Refusal { message: "no keys were given" }
   }
 
-  var printed = ""
-  io.update(file.path(), contents => {
+  save(file, contents => {
     earlier = parse(file.text(), contents else fail io.error(file.path(), :missing))
     strokes = correction.apply(earlier) catch _ {
       size = earlier.size.with_noun("line", "lines")
@@ -89,10 +104,8 @@ fn correct(file: cli.File, correction: Correction) -> Text {
     }
 
     printed = printer.print_rerun(run("not saved: {file.text()}", strokes), correction, earlier)
-    typing.write(strokes).into_bytes()
+    Rerun { strokes, printed }
   })
-
-  printed
 }
 
 fn compare(first_file: cli.File, second_file: cli.File, options: CompareOptions) -> Outcome {
@@ -117,7 +130,7 @@ fn perform(command: Command) -> Outcome {
   claim if command is :run(_) | :show(_) | :compare(_, _, _) { io.update never called }
   claim io.update.calls.size <= 1
 
-  // Nothing is refused once it has been saved, and nothing is reported done that wasn't saved.
+  // Nothing is refused once a save has succeeded, and nothing is reported done that wasn't saved.
   claim if command is not :run(_) | :show(_) | :compare(_, _, _) {
     succeeds == (io.update returned _)
   }
