@@ -104,6 +104,7 @@ Comparing:
 - The discrepancies add up to exactly the difference in the totals, for each pile and for the whole.
   So tapes with different totals always have one. Choosing the rows to print leaves out none,
   nor the rounding of a total that differs from its entries.
+- The count of discrepancies is zero just when there are none, even if they cancel out.
 - An amount that's in both piles equally often is in no discrepancy. So a pile's amounts in another
   order show none, unless they were rounded to another total.
 - Two tapes that run are refused only if the total of a pile, or of a whole tape, overflows.

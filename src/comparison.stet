@@ -78,6 +78,11 @@ pub data Comparison { first_total: Amount, second_total: Amount, sections: List<
 pub fn Comparison.discrepancy_count(self) -> Int {
   claim if result == 0 { @sections.sum(section => explained(section.rows)) == 0 }
 
+  // Tapes agree just when no row is a discrepancy, even if the discrepancies cancel out.
+  claim (result == 0) == every section in @sections {
+    every row in section.rows { not row.is_discrepancy() }
+  }
+
   prove every section in @sections {
     if section.rows.count(row => row.is_discrepancy()) == 0 { explained(section.rows) == 0 }
   }
