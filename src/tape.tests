@@ -42,6 +42,14 @@ test "a result is rounded as it's worked out, and what's printed is what's added
   expect typed("UP 10/3+ D4 1.5x.00011+ T") == [3.34, 0.0002, 3.3402]
 }
 
+test "each switch's key rounds as README.md says" {
+  amounts = "1.121+ T 1.125+ T 1.135+ T 1.129- T"
+  expect typed("CUT HALF {amounts}") == [1.121, 1.12, 1.125, 1.13, 1.135, 1.14, 1.129, -1.13]
+  expect typed("EVEN {amounts}") == [1.121, 1.12, 1.125, 1.12, 1.135, 1.14, 1.129, -1.13]
+  expect typed("UP {amounts}") == [1.121, 1.13, 1.125, 1.13, 1.135, 1.14, 1.129, -1.13]
+  expect typed("CUT {amounts}") == [1.121, 1.12, 1.125, 1.12, 1.135, 1.13, 1.129, -1.12]
+}
+
 test "= prints a result that the next line can go on from" {
   expect typed("2x3= x4= /8+ T") == [6, 24, 3, 3]
 }
