@@ -11,6 +11,19 @@
   sum of its piles' totals.
 - **Which tapes are "addition tapes"?** Any tape can be compared. Its entries are the figures marked
   + or -, however they were worked out. Memory, subtotals and results marked = aren't compared.
+- **Should a total that's carried forward count twice?** It does. `1+ 2+ T + 3+ T` has piles of 3
+  and 6, so `compare` gives its total as 9, and lists a slip in the first pile again where it's
+  carried. The alternative is to leave out an entry that only repeats a total.
+- **Is a swap that puts a zero first "swapped digits"?** No. 10.50 keyed as 01.50 reads as 1.50, and
+  so is "different amounts", or two omissions if it's elsewhere in the pile. Calling it a swap would
+  also call a dropped zero one.
+- **Should `compare` look for a slip inside a calculation?** It compares only results, so `3x4.25+`
+  and `3x4.52+` are "different amounts".
+- **Is one of two equal receipts side by side a double entry, or a slip made elsewhere?** A double
+  entry, unless the slip is in the same place. So in a shuffled pile, one such slip may be listed as
+  a double entry and an omission.
+- **Should correcting a line to just a note keep its entry?** It doesn't: `correct FILE 2 '#taxi'`
+  replaces the entry with a note, and prints what it was. The alternative is to change only the note.
 
 ## Rules that must always hold
 1. Every subtotal and total equals the entries above it, back to the last total, under the rounding
@@ -36,7 +49,8 @@
 - A correction is refused whole if any line of the corrected tape can't be run.
 - If saving fails, the error says that the tape may have changed, since a disk can fail after the new
   file is in place. Any other error leaves the tape as it was.
-- A corrected line keeps its note, unless the new keys have one. The file keeps no earlier versions.
+- A corrected line keeps its note, unless the new keys have one. It goes to the first of them, even
+  if that's a switch. The file keeps no earlier versions.
 - LINE is a line of the printed tape. Saving rewrites a hand-edited file to match, with one keystroke
   to a line and no blank lines.
 - A total with no entries above it isn't a pile. `compare` refuses a tape if the sum of its piles'

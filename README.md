@@ -75,7 +75,7 @@ pile, unless you give `--whole`. `--all` shows the entries that agree too. A cau
 and only the receipts can say which tape is right.
 
 The exit code is 0 for success, 1 if `compare` found a discrepancy, 2 for an error, and 3 if the
-work was done but couldn't be printed.
+work was done but couldn't be printed. If the output's reader goes away, as `head` does, it's 141.
 
 ## What's proved
 The proofs start from keystrokes that have been read, and stop at the figures and rows that are to
