@@ -21,7 +21,7 @@
   and `3x4.52+` are "different amounts".
 - **Is one of two equal receipts side by side a double entry, or a slip made elsewhere?** A double
   entry, unless the slip is in the same place. So in a shuffled pile, one such slip may be listed as
-  a double entry and an omission.
+  a double entry and an omission. In any pile, so is a wrong amount that no single slip explains.
 - **Should correcting a line to just a note keep its entry?** It doesn't: `correct FILE 2 '#taxi'`
   replaces the entry with a note, and prints what it was. The alternative is to change only the note.
 
