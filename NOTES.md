@@ -48,7 +48,7 @@
   entries after its last total ends with their unrounded sum.
 - A correction is refused whole if any line of the corrected tape can't be run.
 - If saving fails, the error says that the tape may have changed, since a disk can fail after the new
-  file is in place. Any other error leaves the tape as it was.
+  file is in place. Any other error with exit code 2 leaves the tape as it was.
 - A corrected line keeps its note, unless the new keys have one. It goes to the first of them, even
   if that's a switch. The file keeps no earlier versions.
 - LINE is a line of the printed tape. Saving rewrites a hand-edited file to match, with one keystroke

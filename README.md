@@ -129,4 +129,4 @@ On examples:
 - The other annotations, such as "(was 55.00)", the exit codes, which unequal amounts are put side by
   side, and the causes that are named.
 - That a crash, a failing disk or two commands at once leave a whole tape and lose no saved entry.
-- That an error leaves the tape as it was, unless it says that the tape may have changed.
+- That exit code 2 leaves the tape as it was, unless the error says that it may have changed.
