@@ -72,6 +72,51 @@ test "rounding that's the same on both tapes is shown, and is no discrepancy" {
     """
 }
 
+test "a total that's carried forward counts once" {
+  expect reported("12.34+ 45+ T + 8.20+ T", "12.34+ 45+ 8.20+ T") == """
+     Line   A     Line   B     B - A
+    Total  65.54        65.54      0.00
+
+    The tapes agree.
+    """
+}
+
+test "a slip on a page whose total is carried is listed once" {
+  expect reported("12.34+ 45+ T\n# page 2\n+ 8.20+ T + 19.95+", "12.34+ 54+ T + 8.20+ T + 19.95+ T")
+    == """
+       Line   A     Line   B     B - A
+          2  45.00     2  54.00     +9.00  swapped digits
+      Total  85.49        94.49     +9.00
+
+      1 discrepancy, for a difference of +9.00.
+      """
+}
+
+test "a carry is in no row, and its total's rounding is part of the pile's" {
+  expect reported("1.005+ T + 1.005+ T 7+ T", "1.005+ 1.005+ T 7+ T", shows_all: true) == """
+      Line   A      Line  B      B - A
+         1   1.005     1  1.005
+         4   1.005     2  1.005
+            +0.01         0.00      -0.01  rounding of the total
+    Pile 1   2.02         2.01      -0.01
+         6   7.00      4  7.00
+    Pile 2   7.00         7.00       0.00
+     Total   9.02         9.01      -0.01
+
+    1 discrepancy, for a difference of -0.01.
+    """
+}
+
+test "a second + after a carry is an entry" {
+  expect reported("10+ 20+ T + + 5+ T", "10+ 20+ T + 5+ T") == """
+     Line   A     Line   B     B - A
+        5  30.00                 -30.00  omitted from B
+    Total  65.00        35.00    -30.00
+
+    1 discrepancy, for a difference of -30.00.
+    """
+}
+
 test "empty tapes agree" { expect reported("", "T").ends_with("The tapes agree.") }
 
 type Blunder = omit | double | swap | slide | sign
