@@ -125,3 +125,28 @@ test "one slip is one discrepancy, however many receipts are equal" (receipts: L
     }
   }
 }
+
+// The ways to go on to a new page, if this one is full.
+table PageBreak | keys: Str {
+  stays         | ""
+  carries       | "T +"
+  noted         | "T #page 1\n# page 2\n+ #brought forward\n"
+  switched      | "T CUT D4 MC +"
+  checked       | "S T + S"
+  carries_twice | "T + T +"
+}
+
+// No total is rounded here, so each has to be just its receipts.
+test "wherever totals are carried, each receipt counts once" (
+  drawn: List<List<(Receipt, PageBreak)>>,
+) {
+  paged = drawn.map(pile => pile.map(((receipt, then)) => "{receipt.keys} {then.keys}").join(" "))
+  unpaged = drawn.map(pile => pile.map(((receipt, _)) => receipt.keys).join(" "))
+  found = compare_typed("D6 {paged.join(" T ")} {each("", "T")}", "D6 {unpaged.join(" T ")}")
+  receipts = drawn
+    .filter(pile => not pile.is_empty())
+    .map(pile => pile.map(((receipt, _)) => receipt_amount(receipt)))
+  expect found.sections.map(section => section.first.entries.map(entry => entry.amount)) == receipts
+  expect found.first_total == receipts.sum(pile => pile.sum())
+  expect found.discrepancy_count() == 0
+}

@@ -2,7 +2,7 @@
 import ./amount { Amount, Money, fits }
 import ./keys { Key }
 import ./rounding { is_rounded, rounded }
-import ./tape { Line, Tape, entries_since_total, switch_after }
+import ./tape { Line, Tape, entries_since_total, last_figure, switch_after }
 
 // `amount` is negative if it was subtracted.
 pub data Entry { line: Int, key: Key, amount: Amount }
@@ -18,10 +18,10 @@ pub type Pile {
 pub data TotalOverflow {}
 
 // A tape's total is the totals that it prints, and what T would print if it were pressed at the
-// end.
+// end, less the totals that were carried into those.
 pub spec fn is_total_of(units: Int, tape: Tape) -> Bool {
   is_rounded(
-    units - printed_totals(tape.lines),
+    units - printed_totals(tape.lines) + carries(tape.lines).sum(),
     entries_since_total(tape.lines),
     1,
     switch_after(tape.lines),
@@ -36,43 +36,89 @@ spec fn printed_totals(lines: [Line]) -> Int {
   })
 }
 
+// The last figure printed, if it's a T's.
+spec fn total_above(lines: [Line]) -> Int? {
+  claim if result is not none {
+    result == last_figure(lines) and entries_since_total(lines) == 0
+  }
+
+  last = lines.last() else return none
+  figure = last.figure else return total_above(lines[..lines.size - 1])
+  if last.stroke.key is :total { figure.units } else { none }
+}
+
+spec fn is_carry(line: Line, above: [Line]) -> Bool {
+  line.stroke.key is :post(:plain(none), :add) and total_above(above) is not none
+}
+
+spec fn carries(lines: [Line]) -> [Int] {
+  last = lines.last() else return []
+  above = lines[..lines.size - 1]
+  carries(above)
+    + if is_carry(last, above) and last.figure is some(figure) { [figure.units] } else { [] }
+}
+
 // An entry and a pile as a reader finds them on the tape, in millionths.
 pub spec data SeenEntry { line: Int, units: Int }
-pub spec data SeenPile { entries: [SeenEntry], total: Int }
+pub spec data SeenPile { entries: [SeenEntry], rounding: Int, total: Int }
 
 pub spec fn Entry.seen(self) -> SeenEntry { SeenEntry { line: @line, units: @amount.units } }
 
 pub spec fn Pile.seen(self) -> SeenPile {
-  SeenPile { entries: @entries.map(entry => entry.seen()), total: @total.units }
-}
-
-pub spec fn piles_on(lines: [Line]) -> [SeenPile] {
-  entries = untotaled_entries(lines)
-  total = rounded(entries_since_total(lines), 1, switch_after(lines))
-  totaled_piles(lines) + if entries.size == 0 { [] } else { [SeenPile { entries, total }] }
-}
-
-spec fn totaled_piles(lines: [Line]) -> [SeenPile] {
-  last = lines.last() else return []
-  above = lines[..lines.size - 1]
-  entries = untotaled_entries(above)
-  if last.stroke.key is :total and last.figure is some(total) and entries.size > 0 {
-    totaled_piles(above) + [SeenPile { entries, total: total.units }]
-  } else {
-    totaled_piles(above)
+  SeenPile {
+    entries: @entries.map(entry => entry.seen()),
+    rounding: @rounding.units,
+    total: @total.units,
   }
 }
 
-spec fn untotaled_entries(lines: [Line]) -> [SeenEntry] {
+pub spec fn piles_on(lines: [Line]) -> [SeenPile] { earlier_piles(lines) + last_pile(lines) }
+
+// The first figure after a total starts a pile, unless it carries that total.
+spec fn starts_pile(line: Line, above: [Line]) -> Bool {
+  line.figure is not none and total_above(above) is not none and not is_carry(line, above)
+}
+
+spec fn earlier_piles(lines: [Line]) -> [SeenPile] {
   last = lines.last() else return []
-  earlier = untotaled_entries(lines[..lines.size - 1])
+  above = lines[..lines.size - 1]
+  earlier_piles(above) + if starts_pile(last, above) { last_pile(above) } else { [] }
+}
+
+// It's left out if it has no entries, and totaled as if T were pressed if it has no total.
+spec fn last_pile(lines: [Line]) -> [SeenPile] {
+  entries = last_entries(lines)
+  rounding = last_rounding(lines)
+  if entries.size == 0 { return [] }
+  if total_above(lines) is some(total) { return [SeenPile { entries, rounding, total }] }
+  sum = entries_since_total(lines)
+  total = rounded(sum, 1, switch_after(lines))
+  [SeenPile { entries, rounding: rounding + total - sum, total }]
+}
+
+spec fn last_entries(lines: [Line]) -> [SeenEntry] {
+  last = lines.last() else return []
+  above = lines[..lines.size - 1]
+  earlier = if starts_pile(last, above) { [] } else { last_entries(above) }
   match (last.stroke.key, last.figure) {
-    (:total, _) => []
+    _ if is_carry(last, above) => earlier
     (:post(_, :add), some(figure)) =>
       earlier + [SeenEntry { line: lines.size, units: figure.units }]
     (:post(_, :subtract), some(figure)) =>
       earlier + [SeenEntry { line: lines.size, units: -figure.units }]
     else => earlier
+  }
+}
+
+// What the totals that are printed in the last pile gained by rounding.
+spec fn last_rounding(lines: [Line]) -> Int {
+  last = lines.last() else return 0
+  above = lines[..lines.size - 1]
+  earlier = if starts_pile(last, above) { 0 } else { last_rounding(above) }
+  if last.stroke.key is :total and last.figure is some(total) {
+    earlier + total.units - entries_since_total(above)
+  } else {
+    earlier
   }
 }
 
@@ -93,17 +139,20 @@ pub fn split(tape: Tape) -> List<Pile> {
   claim if succeeds { result.map(pile => pile.seen()) == piles_on(tape.lines) }
   claim succeeds == every pile in piles_on(tape.lines) { fits(pile.total) }
 
-  // Rounding is never a place to hide a difference.
+  // Rounding is never a place to hide a difference, or a receipt that's counted twice. It's less
+  // than 1 for the pile's own total, and for each that's carried.
   claim if succeeds {
-    every pile in result { -1 < pile.rounding < 1 }
+    every pile in result {
+      pile.rounding.units.abs() < (1 + carries(tape.lines).size) * 1_000_000
+    }
   }
 
   var piles = List<Pile>(), entries = List<Entry>()
   for at, line in tape.lines {
     invariant entries.sum(entry => entry.amount.units) == entries_since_total(tape.lines[..at])
     invariant every pile in piles { -1 < pile.rounding < 1 }
-    invariant entries.map(entry => entry.seen()) == untotaled_entries(tape.lines[..at])
-    invariant piles.map(pile => pile.seen()) == totaled_piles(tape.lines[..at])
+    invariant entries.map(entry => entry.seen()) == last_entries(tape.lines[..at])
+    invariant piles.map(pile => pile.seen()) == earlier_piles(tape.lines[..at])
 
     figure = line.figure else continue
     key = line.stroke.key

@@ -200,11 +200,13 @@ fn figure_or_zero(cell: Str) -> Money {
   if cell.is_empty() { 0 } else { figure_in(cell) }
 }
 
-// The number and the signed figure of each + or - line.
+// The number and the signed figure of each + or - line that isn't a carry.
 fn entries_on(printed: Tape) -> List<(Int, Money)> {
   var entries = List<(Int, Money)>()
   for at, line in printed.lines {
     figure = line.figure else continue
+    above = printed.lines[..at].last_where(each => each.figure is not none)
+    if line.stroke.key is :post(:plain(none), :add) and above?.stroke.key == :total { continue }
     if line.stroke.key is :post(_, :add) { entries.push((at + 1, figure)) }
     if line.stroke.key is :post(_, :subtract) { entries.push((at + 1, -figure)) }
   }

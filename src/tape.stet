@@ -17,6 +17,8 @@ pub type Tape { pub readonly lines: List<Line> = [], pub readonly machine: Machi
   claim @machine.switch == switch_after(@lines)
   claim every at in 0..@lines.size { recalls(@lines[at], @lines[..at]) }
   claim @machine.memory.units == memory_since_clear(@lines)
+  claim every at in 0..@lines.size { repeats(@lines[at], @lines[..at]) }
+  claim units_of(@machine.above) == last_figure(@lines)
 
 // The line, counted from 1, at which the machine stopped.
 pub data Jam { line: Int, stroke: Stroke, fault: Fault }
@@ -57,6 +59,16 @@ spec fn memory_since_clear(lines: [Line]) -> Int {
     (:post(_, :memory_subtract), some(figure)) => earlier - figure.units
     else => earlier
   }
+}
+
+// If the line posts no amount of its own, it's the last figure printed above it.
+spec fn repeats(line: Line, above: [Line]) -> Bool {
+  line.stroke.key is not :post(:plain(none), _) or units_of(line.figure) == last_figure(above)
+}
+
+pub spec fn last_figure(lines: [Line]) -> Int? {
+  last = lines.last() else return none
+  units_of(last.figure) else last_figure(lines[..lines.size - 1])
 }
 
 pub spec fn switch_after(lines: [Line]) -> Switch {
