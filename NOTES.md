@@ -6,14 +6,12 @@
   is taken. A product or a percentage is rounded when it's worked out, and what's printed is added.
 - **How large is the machine?** The spec speaks of overflow and gives no size. It holds 12 digits
   before the point and 6 after.
-- **What is the total of a tape with several totals, or with none?** Each total ends a pile, and
-  entries after the last one are a pile that's totaled as if T were pressed. The tape's total is the
-  sum of its piles' totals.
+- **What is the total of a tape with several totals, or with none?** Each total that isn't carried
+  ends a pile, and entries after the last one are a pile that's totaled as if T were pressed. The
+  tape's total is the sum of its piles' totals.
 - **Which tapes are "addition tapes"?** Any tape can be compared. Its entries are the figures marked
-  + or -, however they were worked out. Memory, subtotals and results marked = aren't compared.
-- **Should a total that's carried forward count twice?** It does. `1+ 2+ T + 3+ T` has piles of 3
-  and 6, so `compare` gives its total as 9, and lists a slip in the first pile again where it's
-  carried. The alternative is to leave out an entry that only repeats a total.
+  + or -, however they were worked out, except for carries. Memory, subtotals and results marked =
+  aren't compared.
 - **Is a swap that puts a zero first "swapped digits"?** No. 10.50 keyed as 01.50 reads as 1.50, and
   so is "different amounts", or two omissions if it's elsewhere in the pile. Calling it a swap would
   also call a dropped zero one.
@@ -33,6 +31,7 @@
 4. After a correction, my tape is just what I'd have got by keying it right the first time.
 5. A refused command, a crash or a second run at the same time never loses or garbles my tape.
 6. A pile's amounts in another order are never called a discrepancy.
+7. Carrying a total forward never counts a receipt twice.
 
 ## Other rules
 - An amount with no key after it is refused, and so is a sign before an amount, as in `10+ -3+` or
@@ -53,8 +52,10 @@
   if that's a switch. The file keeps no earlier versions.
 - LINE is a line of the printed tape. Saving rewrites a hand-edited file to match, with one keystroke
   to a line and no blank lines.
-- A total with no entries above it isn't a pile. `compare` refuses a tape if the sum of its piles'
-  totals overflows.
+- A total with no entries above it isn't a pile, even if it's carried. `compare` refuses a tape if
+  the sum of its piles' totals overflows.
+- `M+`, `M-`, `S` and a second `T` print a figure, so the `+` in `T M+ +` is an entry, and the one in
+  `T T +` carries only the second total, which is zero.
 - `compare` lists the rounding of a total even if it's the same on both tapes, when it's no
   discrepancy.
 - An extra copy of an amount is called a double entry if it's next to its twin. Further off, it's

@@ -74,6 +74,14 @@ The receipts in a pile may be in any order. Tapes with the same number of piles 
 pile, unless you give `--whole`. `--all` shows the entries that agree too. A cause is a likely one,
 and only the receipts can say which tape is right.
 
+To carry a page's total forward, key `T +`, as in `12.34+ 45+ T + 8.20+ T`. For `compare`, that's one
+pile of three receipts, with a total of 65.54. The carry is in no row, and the pile runs on to the
+first total that isn't carried. Any rounding of the carried totals is part of the pile's.
+
+A carry is only a `+` with no amount, when the last figure printed above it is a T's. Notes, switches
+and MC may come between. A total that's brought forward any other way is an entry, and so counts
+again: a second `+`, `S +`, `T -`, `MR +`, a calculation on the total, or keying it again by hand.
+
 The exit code is 0 for success, 1 if `compare` found a discrepancy, 2 for an error, and 3 if the
 work was done but couldn't be printed. If the output's reader goes away, as `head` does, it's 141.
 
@@ -98,9 +106,11 @@ Correcting:
   `io.update`, and are never refused after that has succeeded.
 
 Comparing:
-- The piles that are compared hold just the tapes' + and - lines, with their own line numbers and
-  amounts. Each entry is in just one row. The only other row is for rounding, and holds what each
-  total differs by from its entries.
+- The piles that are compared hold just the tapes' + and - lines that aren't carries, with their own
+  line numbers and amounts. Each entry is in just one row. The only other row is for rounding, and
+  holds what each total differs by from its entries.
+- A pile's total is its entries, once each, and what its own total and the carried ones gained or
+  lost by rounding. So a carry never counts a receipt twice.
 - The discrepancies add up to exactly the difference in the totals, for each pile and for the whole.
   So tapes with different totals always have one. Choosing the rows to print leaves out none,
   nor the rounding of a total that differs from its entries.

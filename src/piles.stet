@@ -1,13 +1,14 @@
 // Divides a tape into the piles of entries that its totals add up.
 import ./amount { Amount, Money, fits }
 import ./keys { Key }
+import ./model { units_of }
 import ./rounding { is_rounded, rounded }
 import ./tape { Line, Tape, entries_since_total, last_figure, switch_after }
 
 // `amount` is negative if it was subtracted.
 pub data Entry { line: Int, key: Key, amount: Amount }
 
-// `rounding` is what the switch added to the entries to make the total.
+// `rounding` is what the switch added to the entries, at the total and at each that was carried.
 pub type Pile {
   pub readonly entries: List<Entry> = [],
   pub readonly rounding: Amount = 0,
@@ -148,31 +149,53 @@ pub fn split(tape: Tape) -> List<Pile> {
   }
 
   var piles = List<Pile>(), entries = List<Entry>()
+
+  // A total waits here for the next figure, which tells whether it ends the pile or is carried.
+  var waiting: Amount? = none
   for at, line in tape.lines {
-    invariant entries.sum(entry => entry.amount.units) == entries_since_total(tape.lines[..at])
-    invariant every pile in piles { -1 < pile.rounding < 1 }
-    invariant entries.map(entry => entry.seen()) == last_entries(tape.lines[..at])
-    invariant piles.map(pile => pile.seen()) == earlier_piles(tape.lines[..at])
+    spec above = tape.lines[..at]
+
+    invariant units_of(waiting) == total_above(above)
+    invariant entries.sum(entry => entry.amount.units) + last_rounding(above)
+      == (total_above(above) else entries_since_total(above))
+    invariant if entries.is_empty() { last_rounding(above) == 0 }
+    invariant piles.sum(pile => pile.total.units) + (total_above(above) else 0)
+      == printed_totals(above) - carries(above).sum()
+    invariant last_rounding(above).abs()
+      <= (carries(above).size + if waiting is none { 0 } else { 1 }) * 999_999
+    invariant every pile in piles {
+      pile.rounding.units.abs() < (1 + carries(above).size) * 1_000_000
+    }
+
+    invariant entries.map(entry => entry.seen()) == last_entries(above)
+    invariant piles.map(pile => pile.seen()) == earlier_piles(above)
 
     figure = line.figure else continue
     key = line.stroke.key
+    if waiting.take() is some(total) {
+      if key is :post(:plain(none), :add) { continue }
+      if not entries.is_empty() { piles.push(Pile.of(replace(edit entries, []), total)) }
+    }
+
     if key is :post(_, posting) and posting.register is :sum {
       entries.push(Entry { line: at + 1, key, amount: figure * posting.sign })
-    } else if key is :total and not entries.is_empty() {
-      piles.push(Pile {
-        entries: replace(edit entries, []),
-        rounding: figure - line.before.sum,
-        total: figure,
-      })
+    } else if key is :total {
+      prove (figure.units - entries_since_total(above)).abs() < 1_000_000
+      waiting = figure
     }
   }
 
   if not entries.is_empty() {
-    total = tape.machine.subtotal() catch _ { fail TotalOverflow {} }
-    piles.push(Pile { entries, rounding: total - tape.machine.sum, total })
+    total = waiting else (tape.machine.subtotal() catch _ { fail TotalOverflow {} })
+    piles.push(Pile.of(entries, total))
   }
 
   piles
+}
+
+fn Pile.of(take entries: List<Entry>, total: Amount) -> Pile {
+  rounding = total - entries.sum(entry => entry.amount)
+  Pile { entries, rounding, total }
 }
 
 pub fn merge(piles: [Pile]) -> Pile {

@@ -10,6 +10,31 @@ test "each total ends a pile, and what's left over is one too" {
   expect merge(piles).total == -1.99
 }
 
+fn amounts_in(typed: Str) -> List<List<Amount>> {
+  piles_of(typed).map(pile => pile.entries.map(entry => entry.amount))
+}
+
+test "a + is a carry only if the last figure above it is a total" {
+  expect amounts_in("5- T #page 1\n#page 2\nUP D3 MC + 1+") == [[-5, 1]]
+  expect amounts_in("5+ T + +") == [[5, 5]]
+  expect amounts_in("5+ S +") == [[5, 5]]
+  expect amounts_in("5+ T -") == [[5], [-5]]
+  expect amounts_in("5+ T {each("M+ +", "M+ MR +", "x1+", "x1= +", "5+")}") == [[5], [5]]
+  expect amounts_in("5+ T S +") == [[5], [0]]
+}
+
+test "a total with no entries is no pile, even if it's carried" {
+  expect amounts_in("T + T +").is_empty()
+  expect amounts_in("5+ T T + 1+") == [[5], [1]]
+}
+
+test "a pile's rounding is that of all of its totals" {
+  expect piles_of("UP D0 .1+ T + .1+ T + .1+").map(pile => (pile.total, pile.rounding))
+    == [(3, 2.7)]
+  expect piles_of("1.5+ T D0 +").map(pile => (pile.total, pile.rounding)) == [(2, 0.5)]
+  expect piles_of("1.5+ T D0").map(pile => (pile.total, pile.rounding)) == [(1.5, 0)]
+}
+
 test "a total that doesn't fit is refused" {
   expect piles_of("999999999999.999+") fails TotalOverflow {}
   expect merge(piles_of("999999999999+ T 1+ T")) fails TotalOverflow {}
@@ -17,6 +42,7 @@ test "a total that doesn't fit is refused" {
 
 test "a total that only just fits isn't refused" {
   expect merge(piles_of("D6 999999999999+ T .999999+")).total == 999_999_999_999.999999
+  expect merge(piles_of("999999999999+ T + T + T")).total == 999_999_999_999
   expect merge(piles_of("CUT 999999999999.999-")).total == -999_999_999_999.99
 }
 

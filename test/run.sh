@@ -32,3 +32,8 @@ grep -qF 'decimal point slipped 1 place' out
 grep -qF 'omitted from B' out
 grep -qF '+0.005  rounding of the total' out
 grep -qF '3 discrepancies, for a difference of -180,001.47.' out
+
+# A long tape that carries its total after every receipt.
+awk 'BEGIN { for (n = 1; n <= 200000; n++) print n ".25+ T +" }' | "$PROGRAM" add carried > out
+"$PROGRAM" compare first carried > out
+grep -qF '20,000,150,000.00' out
