@@ -73,6 +73,25 @@ test "a refused addition leaves the file alone" with scenarios {
   })
 }
 
+const name_is_missing = "the file name seems to be missing. To start a tape whose name reads as keys or a note, put ./ before the name"
+
+test "with the file name forgotten, add starts no tape" with scenarios {
+  with_tool(() => {
+    expect run_command("add 12.34+ 45+ 8.20+ T") == refused(name_is_missing)
+    expect read_file("12.34+") is none
+  })
+}
+
+test "a tape named like keys can be started with ./, and opens once it exists" with scenarios {
+  with_tool(() => {
+    expect run_command("add ./12.34+ 45+ 8.20+ T")
+      == CommandResult { stdout: "1  45.00  +\n2   8.20  +\n3  53.20  T  total of 2 items\n" }
+    write_file("T", "1.00 +\n")
+    expect run_command("add T 2+ T")
+      == CommandResult { stdout: "2  2.00  +\n3  3.00  T  total of 2 items\n" }
+  })
+}
+
 test "a file that isn't a tape is never overwritten" with scenarios {
   with_tool(() => {
     write_file("letter", "\nDear Ann")
