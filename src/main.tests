@@ -4,6 +4,7 @@ import server/scenarios {
   start_command, write_file,
 }
 
+import shlex
 import ./keys { Key }
 import ./samples { runnable }
 
@@ -205,6 +206,45 @@ test "after any corrections, the tape is the one that keying it right would give
         expect read_file("a") == saved
       }
     }
+  })
+}
+
+fn file_names() -> List<Text> {
+  var names = List<Text>()
+  main_host().edit_disk(disk => names = disk.files.keys().sorted())
+  names
+}
+
+test "whatever is keyed in place of the file name, add says so and leaves no file" (
+  first: Typed,
+  second: Typed?,
+  rest: Few<Key>,
+) with scenarios {
+  typed = keyed_in(if second is some(next) { [first, next] } else { [first] }).trim()
+  name = each(typed, typed.lower_ascii().replace(" ", ""))
+
+  // No command takes a lone - for a file.
+  message = if name == "-" {
+    "FILE: - isn't accepted in place of a file. For a file with that name, write ./- (see --help)"
+  } else {
+    name_is_missing
+  }
+
+  with_tool(() => {
+    before = file_names()
+    keys = rest.map(key => typing.key_text(key))
+    expect run_command(shlex.join(["add", "--", name] + keys)) == refused(message)
+    expect file_names() == before
+  })
+}
+
+test "a new tape is started just when add succeeds" (keyed: Few<Typed>) with scenarios {
+  name = each("march", "2027-01", "12.34", "./T", "./#taxi")
+  with_tool(() => {
+    before = file_names()
+    outcome = run_command(shlex.join(["add", name]), input: keyed_in(keyed))
+    expect outcome.exit_code == run_command("run", input: keyed_in(keyed)).exit_code
+    expect file_names().size == before.size + if outcome.exit_code == 0 { 1 } else { 0 }
   })
 }
 
