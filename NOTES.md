@@ -32,6 +32,7 @@
 5. A refused command, a crash or a second run at the same time never loses or garbles my tape.
 6. A pile's amounts in another order are never called a discrepancy.
 7. Carrying a total forward never counts a receipt twice.
+8. A refused `add` leaves no file behind.
 
 ## Other rules
 - An amount with no key after it is refused, and so is a sign before an amount, as in `10+ -3+` or
@@ -45,6 +46,8 @@
 - Memory isn't rounded. Memory and the switches last past a total, and from one `add` to the next.
 - `add` prints only the new lines, and a correction only the lines from its own onward. A tape with
   entries after its last total ends with their unrounded sum.
+- `add` refuses a name that reads as keys before it reads any keys. The whole name has to read so:
+  `10/3+` is refused even if there's a folder called `10`, and `12.34` and `12,50+` are names.
 - A correction is refused whole if any line of the corrected tape can't be run.
 - If saving fails, the error says that the tape may have changed, since a disk can fail after the new
   file is in place. Any other error with exit code 2 leaves the tape as it was.

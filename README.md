@@ -43,6 +43,10 @@ The machine holds 12 digits before the point and 6 after. Anything that overflow
 the tape's file is left as it was. `tape show FILE` prints a tape. The file is plain text with one
 keystroke to a line, and you may edit it.
 
+`add` won't start a tape whose name reads as keys or a note, such as `12.34+` or `T`, since the file
+name has probably been forgotten. To start one, put `./` before the name. Once it exists, it opens
+by either name.
+
 ## Comparing and correcting
 ```
 $ echo '12.34+ 54+ 8.20+ 8.20+ 199.50+ 61.07+ T' | tape add second > /dev/null
@@ -131,6 +135,8 @@ On generated inputs, as well as examples:
 - That a printed figure is exact, or says what it was rounded from.
 - That after any corrections, the file and the printed tape are what keying it right would give, and
   that a refused one leaves the file alone.
+- That `add` refuses keys or a note in place of a new tape's name, and that a refused `add` leaves no
+  file.
 - Recognizing swapped digits and slipped points, and that one slip in a pile that's in the same or
   the opposite order is one discrepancy, however many receipts are equal.
 

@@ -82,8 +82,27 @@ fn save(file: cli.File, change: readonly fn([u8]?) -> Rerun fails Refusal | io.E
   printed
 }
 
-fn add(file: cli.File, added: [Stroke]) -> Text {
+// With the file name forgotten, the first keys stand in its place, and would be lost.
+fn check_new_name(file: cli.File) {
+  if typing.reads_as_strokes(file.text()) {
+    fail Refusal {
+      message: "the file name seems to be missing. To start a tape whose name reads as keys or a note, put ./ before the name",
+    }
+  }
+}
+
+fn add(file: cli.File, words: [Text]) -> Text {
+  // The name is checked before the keys are read, so that nobody types a pile in vain.
+  check_new_name(file) catch refusal {
+    // A whole pile in one argument may be too long for a name, which is invalid.
+    exists = io.exists(file.path()) catch io.Error { reason: :invalid, .. } { false }
+    if not exists { fail refusal }
+  }
+
+  added = read_keys(words)
   save(file, contents => {
+    // The file may have gone while the keys were typed.
+    if contents is none { check_new_name(file) }
     earlier = parse(file.text(), contents else [])
     strokes = earlier + added
     printed = printer.print(run("not saved: {file.text()}", strokes), earlier.size)
@@ -137,7 +156,7 @@ fn perform(command: Command) -> Outcome {
 
   printed = match command {
     :run(words) => printer.print(run("the tape", read_keys(words)))
-    :add(file, words) => add(file, read_keys(words))
+    :add(file, words) => add(file, words)
     :show(file) => printer.print(load(file))
     :correct(file, line, words) =>
       correct(file, Correction { line, change: :replace(read_keys(words)) })

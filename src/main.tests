@@ -1,7 +1,7 @@
 // These tests run the real main on a simulated machine.
 import server/scenarios {
-  CommandResult, check_all_or_nothing, check_concurrent, main_host, read_file, run_command,
-  start_command, write_file,
+  CommandResult, check_all_or_nothing, check_concurrent, main_host, read_file, remove_file,
+  run_command, start_command, write_file,
 }
 
 import shlex
@@ -80,6 +80,27 @@ test "with the file name forgotten, add starts no tape" with scenarios {
   with_tool(() => {
     expect run_command("add 12.34+ 45+ 8.20+ T") == refused(name_is_missing)
     expect read_file("12.34+") is none
+  })
+}
+
+test "a forgotten file name is refused before any keys are read" with scenarios {
+  with_tool(() => {
+    expect start_command("add {each("'12+ 3+ T'", "T", "d0", "'#taxi'")}").wait_for_exit(1m) == 2
+    expect run_command("add 12+ 3") == refused(name_is_missing)
+    expect run_command("add '{"12.34+ ".repeat(each(100, 1000))}T'") == refused(name_is_missing)
+  })
+}
+
+test "a tape named like keys isn't started again if it goes while keys are typed" with scenarios {
+  with_tool(() => {
+    write_file("T", "1.00 +\n")
+    process = start_command("add T")
+    expect process.wait_for_exit(1m) is none
+    remove_file("T")
+    process.type_text("2+\n")
+    process.close_input()
+    expect process.wait_for_exit(1m) == 2
+    expect file_names() == ["a"]
   })
 }
 

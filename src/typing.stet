@@ -22,6 +22,11 @@ pub fn read(text: Str) -> List<Stroke> {
   strokes
 }
 
+pub fn reads_as_strokes(text: Str) -> Bool {
+  strokes = read(text) catch _ { return false }
+  not strokes.is_empty()
+}
+
 // Writes one keystroke to a line, so that a file's lines are numbered as its tape's are.
 pub fn write(strokes: [Stroke]) -> Text {
   strokes.map(stroke => "{stroke_text(stroke)}\n").join("")

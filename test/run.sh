@@ -14,6 +14,15 @@ if [ -w /dev/full ]; then
   grep -qF '1.00 +' kept
 fi
 
+# A refused add leaves nothing in its folder, not even a lock.
+mkdir empty
+for arguments in '12.34+ 45+ T' '10/3+ T' 'new 1/0+'; do
+  code=0
+  (cd empty && "$PROGRAM" add $arguments) 2> err || code=$?
+  [ "$code" = 2 ]
+  [ -z "$(ls -A empty)" ]
+done
+
 # Runs at the same time lose no entry.
 for amount in 1 2 3 4 5 6 7 8; do "$PROGRAM" add shared "$amount+" > /dev/null & done
 wait
