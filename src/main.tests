@@ -143,6 +143,23 @@ test "a correction reruns what follows, and marks what changed" with scenarios {
   })
 }
 
+test "correcting a line to just a note keeps its receipt" with scenarios {
+  with_tool(() => {
+    write_file("n", "12.34 +\n45.00 + # old\n8.20 +\nT\n")
+    expect run_command("correct n 2 '#taxi, checked'") == CommandResult {
+      stdout: """
+        Line 2 was: 45.00 + # old
+        2  45.00  +  # taxi, checked
+        3   8.20  +
+        4  65.54  T  total of 3 items
+
+        """,
+    }
+
+    expect read_file("n") == "12.34 +\n45.00 + # taxi, checked\n8.20 +\nT\n"
+  })
+}
+
 table Note  | typed: Str {
   blank     | ""
   taxi      | " # taxi"
