@@ -1,5 +1,5 @@
 // Changes to a tape's keystrokes. Lines are counted from 1.
-import ./keys { Stroke }
+import ./keys { Key, Stroke }
 
 pub type Change = replace(List<Stroke>) | insert(List<Stroke>) | remove
 
@@ -18,16 +18,22 @@ pub fn Correction.apply(self, strokes: [Stroke]) -> List<Stroke> {
       :remove => result == above + strokes[@line..]
       :replace(keyed) => result[..@line - 1] == above
         and result[@line - 1..][..keyed.size].map(stroke => stroke.key)
-          == keyed.map(stroke => stroke.key)
+          == meant(keyed, strokes[@line - 1]).map(stroke => stroke.key)
         and result[@line - 1 + keyed.size..] == strokes[@line..]
     }
   }
 
   // A corrected line keeps its note, unless the new keys have one.
-  claim if succeeds and @change is :replace(keyed) and keyed.size > 0 {
+  claim if succeeds and @change is :replace(given) and given.size > 0 {
+    spec keyed = meant(given, strokes[@line - 1])
     spec kept = Stroke { ..keyed[0], note: strokes[@line - 1].note }
     result[@line - 1..][..keyed.size]
       == if keyed.all(stroke => stroke.note.is_empty()) { [kept] + keyed[1..] } else { keyed }
+  }
+
+  // Labeling a line leaves the keys that work the machine as they were.
+  claim if succeeds and @change is :replace(keyed) and has_only_notes(keyed) {
+    working_keys(result) == working_keys(strokes)
   }
 
   if @line < 1 or @line - 1 + @removed() > strokes.size { fail NoSuchLine {} }
@@ -39,6 +45,19 @@ pub fn Correction.apply(self, strokes: [Stroke]) -> List<Stroke> {
   }
 
   strokes[..at] + keyed + strokes[at + @removed()..]
+}
+
+pub spec fn has_only_notes(keyed: [Stroke]) -> Bool {
+  keyed.size > 0 and working_keys(keyed).size == 0
+}
+
+pub spec fn working_keys(strokes: [Stroke]) -> [Key] {
+  strokes.map(stroke => stroke.key).filter(key => key is not :non_add)
+}
+
+// Notes with no keys stand for the line's own key, followed by those notes.
+spec fn meant(keyed: [Stroke], earlier: Stroke) -> [Stroke] {
+  if has_only_notes(keyed) { [Stroke { ..keyed[0], key: earlier.key }] + keyed[1..] } else { keyed }
 }
 
 pub fn Correction.removed(self) -> Size {

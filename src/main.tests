@@ -5,6 +5,7 @@ import server/scenarios {
 }
 
 import shlex
+import ./amount { Amount }
 import ./keys { Key }
 import ./samples { runnable }
 
@@ -199,7 +200,8 @@ fn make_edit(edit lines: List<Typed>, step: Edit) -> (Text, List<Typed>, Size)? 
       at = spot % lines.size
       keyed: List<Typed> = if next is some(second) { [line, second] } else { [line] }
       note = if keyed.all(each => each.note is :blank) { lines[at].note } else { line.note }
-      lines = lines[..at] + [Typed { ..line, note }] + keyed[1..] + lines[at + 1..]
+      key = if keyed.all(each => each.key is :non_add) { lines[at].key } else { line.key }
+      lines = lines[..at] + [Typed { key, note }] + keyed[1..] + lines[at + 1..]
       ("correct a {at + 1}", keyed, at)
     }
     :remove(spot) => {
@@ -244,6 +246,33 @@ test "after any corrections, the tape is the one that keying it right would give
         expect read_file("a") == saved
       }
     }
+  })
+}
+
+fn figures_in(file: Str) -> List<Amount> {
+  saved = read_file(file) else panic("the tape was written")
+  tape.run(typing.read(saved)).lines.filter_map(line => line.figure)
+}
+
+test "notes alone do what the line's key and those notes would, and change no figure" (
+  pressed: Few<Key>,
+  spot: Spot,
+  earlier_note: Note,
+  note: Note,
+  more_notes: Few<Note>,
+) with scenarios {
+  lines = runnable(pressed + [:total]).map(stroke => Typed { key: stroke.key, note: earlier_note })
+  at = spot % lines.size
+  notes = keyed_in(([note] + more_notes).map(each => Typed { key: :non_add, note: each }))
+  with_tool(() => {
+    write_file("a", keyed_in(lines))
+    write_file("rekeyed", keyed_in(lines))
+    before = figures_in("a")
+    outcome = run_command("correct a {at + 1}", input: notes)
+    expect outcome.exit_code == 0 and figures_in("a") == before
+    expect outcome
+      == run_command("correct rekeyed {at + 1}", input: "{typing.key_text(lines[at].key)} {notes}")
+    expect read_file("a") == read_file("rekeyed")
   })
 }
 

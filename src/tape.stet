@@ -111,7 +111,7 @@ pub fn run(strokes: [Stroke]) -> Tape {
   tape
 }
 
-spec fn follows(line: Line, above: [Stroke]) -> Bool {
+pub spec fn follows(line: Line, above: [Stroke]) -> Bool {
   replay(above) returns before
     and line.before.model() == before
     and before.prints(line.stroke.key) returns printed
