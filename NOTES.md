@@ -20,8 +20,6 @@
 - **Is one of two equal receipts side by side a double entry, or a slip made elsewhere?** A double
   entry, unless the slip is in the same place. So in a shuffled pile, one such slip may be listed as
   a double entry and an omission. In any pile, so is a wrong amount that no single slip explains.
-- **Should correcting a line to just a note keep its entry?** It doesn't: `correct FILE 2 '#taxi'`
-  replaces the entry with a note, and prints what it was. The alternative is to change only the note.
 
 ## Rules that must always hold
 1. Every subtotal and total equals the entries above it, back to the last total, under the rounding
@@ -33,6 +31,7 @@
 6. A pile's amounts in another order are never called a discrepancy.
 7. Carrying a total forward never counts a receipt twice.
 8. A refused `add` leaves no file behind.
+9. A correction that gives only notes changes no figure on my tape.
 
 ## Other rules
 - An amount with no key after it is refused, and so is a sign before an amount, as in `10+ -3+` or
@@ -53,6 +52,8 @@
   file is in place. Any other error with exit code 2 leaves the tape as it was.
 - A corrected line keeps its note, unless the new keys have one. It goes to the first of them, even
   if that's a switch. The file keeps no earlier versions.
+- A correction of only notes is the line's own key followed by those notes. So the first replaces the
+  line's note, the others get lines of their own, and a bare `#` leaves the note as it was.
 - LINE is a line of the printed tape. Saving rewrites a hand-edited file to match, with one keystroke
   to a line and no blank lines.
 - A total with no entries above it isn't a pile, even if it's carried. `compare` refuses a tape if

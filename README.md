@@ -72,7 +72,8 @@ Line 2 was: 54.00 +
 7  334.31  T  total of 6 items (was 343.31)
 ```
 
-`tape insert FILE LINE KEYS` and `tape remove FILE LINE` rerun the tape in the same way.
+`tape insert FILE LINE KEYS` and `tape remove FILE LINE` rerun the tape in the same way. To label a line,
+correct it with just a note, as in `tape correct second 2 '#taxi'`. The line keeps its key.
 
 The receipts in a pile may be in any order. Tapes with the same number of piles are compared pile by
 pile, unless you give `--whole`. `--all` shows the entries that agree too. A cause is a likely one,
@@ -106,6 +107,8 @@ Adding:
 Correcting:
 - A correction changes only its own line's keystrokes, and keeps the note unless the new keys have
   one. A tape is run from just its keystrokes.
+- A correction that gives only notes keeps the line's key. A tape that ran still runs, and has the
+  same figures.
 - `run`, `show` and `compare` write no file. The other commands save once at most, by Stet's
   `io.update`, and are never refused after that has succeeded.
 
@@ -135,6 +138,7 @@ On generated inputs, as well as examples:
 - That a printed figure is exact, or says what it was rounded from.
 - That after any corrections, the file and the printed tape are what keying it right would give, and
   that a refused one leaves the file alone.
+- That a correction of only notes prints and saves what the line's key and those notes would.
 - That `add` refuses keys or a note in place of a new tape's name, and that a refused `add` leaves no
   file.
 - Recognizing swapped digits and slipped points, and that one slip in a pile that's in the same or

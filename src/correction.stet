@@ -39,9 +39,18 @@ pub fn Correction.apply(self, strokes: [Stroke]) -> List<Stroke> {
   if @line < 1 or @line - 1 + @removed() > strokes.size { fail NoSuchLine {} }
   at = @line - 1
   keyed: List<Stroke> = match @change {
-    :replace(keyed) => with_note(keyed, strokes[at].note)
+    :replace(keyed) => in_place_of(strokes[at], keyed)
     :insert(keyed) => keyed
     :remove => []
+  }
+
+  prove if @change is :replace(given) and has_only_notes(given) {
+    working_keys(strokes[..at] + keyed + strokes[at + 1..]) == working_keys(strokes)
+  } by {
+    prove keyed == [keyed[0]] + keyed[1..]
+    prove working_keys(keyed[1..]) == []
+    prove working_keys(keyed) == working_keys([strokes[at]])
+    prove strokes == strokes[..at] + [strokes[at]] + strokes[at + 1..]
   }
 
   strokes[..at] + keyed + strokes[at + @removed()..]
@@ -71,8 +80,11 @@ pub fn Correction.earlier_index(self, at: Size) -> Int? {
   if at < start { at } else if at < start + added { none } else { at - added + @removed() }
 }
 
-// Correcting an amount shouldn't lose the note that says which receipt it is.
-fn with_note(take keyed: List<Stroke>, note: Str) -> List<Stroke> {
-  if not keyed.is_empty() and keyed.all(stroke => stroke.note.is_empty()) { keyed[0].note = note }
+// Labeling a receipt shouldn't lose its amount, and correcting an amount shouldn't lose the note
+// that says which receipt it is.
+fn in_place_of(earlier: Stroke, take keyed: List<Stroke>) -> List<Stroke> {
+  if keyed.is_empty() { return keyed }
+  if keyed.all(stroke => stroke.key is :non_add) { keyed[0].key = earlier.key }
+  if keyed.all(stroke => stroke.note.is_empty()) { keyed[0].note = earlier.note }
   keyed
 }

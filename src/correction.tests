@@ -21,6 +21,14 @@ test "a replaced line keeps its note, unless it's given another" {
   expect corrected("1+ #taxi", 1, :replace(typing.read("2+ #bus"))) == "2.00 + # bus\n"
 }
 
+test "notes with no keys keep the line's own key" {
+  expect corrected("1+ #taxi", 1, :replace(typing.read("#bus\n#May"))) == "1.00 + # bus\n# May\n"
+  expect corrected("1+ #taxi", 1, :replace(typing.read("#"))) == "1.00 + # taxi\n"
+  expect corrected("#taxi", 1, :replace(typing.read("#bus"))) == "# bus\n"
+  expect corrected("1+", 1, :replace(typing.read("#bus\n2+"))) == "# bus\n2.00 +\n"
+  expect corrected("1+", 1, :insert(typing.read("#bus"))) == "# bus\n1.00 +\n"
+}
+
 test "each line that's kept can be traced to where it was" (strokes: List<Stroke>, change: Change) {
   for line in 1..=strokes.size {
     correction = Correction { line, change }
