@@ -1,25 +1,7 @@
 # Notes
 
 ## Open questions about the spec
-- **Does the rounding switch round each entry, or the subtotal?** The subtotal. Keyed amounts are
-  added exactly as keyed, and their sum is rounded once, by the switch in force where the subtotal
-  is taken. A product or a percentage is rounded when it's worked out, and what's printed is added.
-- **How large is the machine?** The spec speaks of overflow and gives no size. It holds 12 digits
-  before the point and 6 after.
-- **What is the total of a tape with several totals, or with none?** Each total that isn't carried
-  ends a pile, and entries after the last one are a pile that's totaled as if T were pressed. The
-  tape's total is the sum of its piles' totals.
-- **Which tapes are "addition tapes"?** Any tape can be compared. Its entries are the figures marked
-  + or -, however they were worked out, except for carries. Memory, subtotals and results marked =
-  aren't compared.
-- **Is a swap that puts a zero first "swapped digits"?** No. 10.50 keyed as 01.50 reads as 1.50, and
-  so is "different amounts", or two omissions if it's elsewhere in the pile. Calling it a swap would
-  also call a dropped zero one.
-- **Should `compare` look for a slip inside a calculation?** It compares only results, so `3x4.25+`
-  and `3x4.52+` are "different amounts".
-- **Is one of two equal receipts side by side a double entry, or a slip made elsewhere?** A double
-  entry, unless the slip is in the same place. So in a shuffled pile, one such slip may be listed as
-  a double entry and an omission. In any pile, so is a wrong amount that no single slip explains.
+None.
 
 ## Rules that must always hold
 1. Every subtotal and total equals the entries above it, back to the last total, under the rounding
@@ -34,6 +16,10 @@
 9. A correction that gives only notes changes no figure on my tape.
 
 ## Other rules
+- The machine holds 12 digits before the point and 6 after.
+- The rounding switch rounds the subtotal, and not each entry. Keyed amounts are added exactly as
+  keyed, and their sum is rounded once, by the switch in force where the subtotal is taken. A product
+  or a percentage is rounded when it's worked out, and what's printed is added.
 - An amount with no key after it is refused, and so is a sign before an amount, as in `10+ -3+` or
   `S-3+`. To use the figure above and then key an amount, leave a space: `S - 3+`.
 - `D0` to `D6` need a space before an amount, so `D05+` is refused.
@@ -56,6 +42,10 @@
   line's note, the others get lines of their own, and a bare `#` leaves the note as it was.
 - LINE is a line of the printed tape. Saving rewrites a hand-edited file to match, with one keystroke
   to a line and no blank lines.
+- Any tape can be compared. Its entries are the figures marked + or -, however they were worked out,
+  except for carries. Memory, subtotals and results marked = aren't compared.
+- Each total that isn't carried ends a pile, and entries after the last one are a pile that's totaled
+  as if T were pressed. The tape's total is the sum of its piles' totals.
 - A total with no entries above it isn't a pile, even if it's carried. `compare` refuses a tape if
   the sum of its piles' totals overflows.
 - `M+`, `M-`, `S` and a second `T` print a figure, so the `+` in `T M+ +` is an entry, and the one in
@@ -66,3 +56,10 @@
   reported as either that or an omission.
 - Two amounts that fit both a slipped point and swapped digits, as 0.05 and 0.50 do, are called a
   slipped point.
+- A swap that puts a zero first isn't "swapped digits". 10.50 keyed as 01.50 reads as 1.50, and so is
+  "different amounts", or two omissions if it's elsewhere in the pile.
+- `compare` looks for no slip inside a calculation. It compares only results, so `3x4.25+` and
+  `3x4.52+` are "different amounts".
+- One of two equal receipts side by side is a double entry, unless the slip is in the same place. So
+  in a shuffled pile, one such slip may be listed as a double entry and an omission. In any pile, so
+  is a wrong amount that no single slip explains.
