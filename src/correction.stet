@@ -47,7 +47,6 @@ pub fn Correction.apply(self, strokes: [Stroke]) -> List<Stroke> {
   prove if @change is :replace(given) and has_only_notes(given) {
     working_keys(strokes[..at] + keyed + strokes[at + 1..]) == working_keys(strokes)
   } by {
-    prove keyed == [keyed[0]] + keyed[1..]
     prove working_keys(keyed[1..]) == []
     prove working_keys(keyed) == working_keys([strokes[at]])
     prove strokes == strokes[..at] + [strokes[at]] + strokes[at + 1..]
