@@ -51,7 +51,7 @@ None.
 - `M+`, `M-`, `S` and a second `T` print a figure, so the `+` in `T M+ +` is an entry, and the one in
   `T T +` carries only the second total, which is zero.
 - `compare` lists the rounding of a total even if it's the same on both tapes, when it's no
-  discrepancy.
+  discrepancy. A pile has one such row, so there's none if its totals' roundings cancel out.
 - An extra copy of an amount is called a double entry if it's next to its twin. Further off, it's
   reported as either that or an omission.
 - Two amounts that fit both a slipped point and swapped digits, as 0.05 and 0.50 do, are called a
