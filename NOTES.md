@@ -1,7 +1,12 @@
 # Notes
 
 ## Open questions about the spec
-None.
+- When `settle` finds the place for an entry, is "B's next line" on B as it was compared? I took it
+  so, even if that line is about to be removed or rewritten. So if 7 goes in below the 20 of
+  `20+ 5+ M+` while the 5 is removed, B becomes `20+ 7+ M+`, and M+ takes the 7.
+- Is the figure above the last `+` of `5+ M+ +` "an entry's"? I took it to be M+'s, as it is for a
+  carry. So `settle` reruns that `+`, and refuses if it agreed with A and would change. The same goes
+  for the last `+` of `5+ S +` and `5+ T + +`.
 
 ## Rules that must always hold
 1. Every subtotal and total equals the entries above it, back to the last total, under the rounding
@@ -14,6 +19,11 @@ None.
 7. Carrying a total forward never counts a receipt twice.
 8. A refused `add` leaves no file behind.
 9. A correction that gives only notes changes no figure on my tape.
+10. After settling `all`, B has just A's amounts, each as often, so only rounding can still separate
+    the totals.
+11. Settling never changes A, nor the amount of an entry that agreed, nor a plain amount that I didn't
+    pick.
+12. B is settled whole or not at all, and is then just what I'd have got by keying it that way.
 
 ## Other rules
 - The machine holds 12 digits before the point and 6 after.
@@ -63,3 +73,15 @@ None.
 - One of two equal receipts side by side is a double entry, unless the slip is in the same place. So
   in a shuffled pile, one such slip may be listed as a double entry and an omission. In any pile, so
   is a wrong amount that no single slip explains.
+- `settle` refuses a pick that names no discrepancy even beside `all`, and lists each such pick as it
+  was typed. No pick names a rounding row.
+- An entry that `settle` puts in goes just below the partner of the nearest paired entry above it in
+  A's pile, whether or not that pair agrees. With none, it goes just above the first entry of B's pile,
+  or else at B's top. While B's next line to print a figure uses the figure above, the place moves to
+  just below that line. Several in one place keep A's order.
+- A bare `+` or `-` that `settle` rewrites gets `-` if its amount is negative, else `+`, and is printed
+  with neither "(was ...)" nor "(from ...)". It's rewritten too if no figure is left above it.
+- If B can't be settled, the error names the first line that would jam or change, by B's old number,
+  or as "the entry from A5" if it's being put in.
+- `settle` reads A once it has its turn at B, and doesn't hold A. So if two tapes are settled both ways
+  at the same instant, each may follow the other as it was.
