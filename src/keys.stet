@@ -34,3 +34,11 @@ pub table Operator | key: Str | suffix: Str {
   divided_by       | "/"      | ""
   times_percent    | "x"      | "%"
 }
+
+pub fn Key.uses_figure_above(self) -> Bool {
+  match self {
+    :post(:plain(keyed), _) => keyed is none
+    :post(:calculated(calculation), _) | :equals(calculation) => calculation is :binary(none, _, _)
+    else => false
+  }
+}

@@ -59,6 +59,22 @@ spec fn carries(lines: [Line]) -> [Int] {
     + if is_carry(last, above) and last.figure is some(figure) { [figure.units] } else { [] }
 }
 
+// The line's amount, if it's an entry when it comes after those above.
+pub fn entered(line: Line, above: [Line]) -> Amount? {
+  :post(figure, posting) = line.stroke.key else return none
+  if posting.register is not :sum { return none }
+  if figure is :plain(none) and posting is :add and ends_with_total(above) { return none }
+  (try line.figure) * posting.sign
+}
+
+fn ends_with_total(lines: [Line]) -> Bool {
+  for line in reverse lines {
+    if line.figure is not none { return line.stroke.key is :total }
+  }
+
+  false
+}
+
 // An entry and a pile as a reader finds them on the tape, in millionths.
 pub spec data SeenEntry { line: Int, units: Int }
 pub spec data SeenPile { entries: [SeenEntry], rounding: Int, total: Int }

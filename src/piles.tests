@@ -1,3 +1,4 @@
+import ./samples { runnable }
 import ./typing
 
 fn piles_of(typed: Str) -> List<Pile> { split(tape.run(typing.read(typed))) }
@@ -55,4 +56,13 @@ test "piles may add up to more than an Int holds on the way" {
   large = "999999999999+ T ".repeat(10)
   expect merge(piles_of("{large} {large.replace("+", "-")} 1+")).total == 1
   expect merge(piles_of(large)) fails TotalOverflow {}
+}
+
+test "a line is entered just when it's in a pile" (pressed: List<Key>, rest: List<Key>) {
+  ran = tape.run(runnable(pressed + [:total, :non_add, :post(:plain(none), :add)] + rest))
+  piles = split(ran) catch _ { return }
+  amounts = List.filled_by(ran.lines.size, at => entered(ran.lines[at], ran.lines[..at]))
+  entries = piles.flat_map(pile => pile.entries)
+  expect entries.all(entry => amounts[entry.line - 1] == entry.amount)
+  expect entries.size == amounts.count(value => value is not none)
 }
