@@ -81,6 +81,8 @@ pub spec fn switch_after(lines: [Line]) -> Switch {
   }
 }
 
+pub fn Tape.new() -> Tape { Tape {} }
+
 // Runs the keystrokes on a cleared machine. Fails with a Jam.
 pub fn run(strokes: [Stroke]) -> Tape {
   claim if succeeds { result.lines.map(line => line.stroke) == strokes }
@@ -118,7 +120,8 @@ pub spec fn follows(line: Line, above: [Stroke]) -> Bool {
     and units_of(line.figure) == printed
 }
 
-fn Tape.press(edit self, stroke: Stroke) {
+// Fails with a Jam.
+pub fn Tape.press(edit self, stroke: Stroke) {
   before = @machine
   figure = @machine.press(stroke.key) catch fault {
     fail Jam { line: @lines.size + 1, stroke, fault }
