@@ -2,11 +2,14 @@
 import cli
 import io
 import system
-import ./comparison
+import ./amount
+import ./comparison { Comparison }
 import ./correction { Correction }
 import ./keys { Stroke }
+import ./picking
 import ./printer
 import ./report { Named }
+import ./settling { Obstacle }
 import ./tape { Tape }
 import ./typing
 
@@ -22,14 +25,21 @@ type Command =
   | insert(file: cli.File, line: Int, keys: List<Text>)
   | remove(file: cli.File, line: Int)                  // take a line out, and rerun the rest
   | compare(a: cli.File, b: cli.File, CompareOptions)  // find why two tapes disagree
+  // make B follow A in the discrepancies that you pick, by their lines (A5 B4) or with all
+  | settle(a: cli.File, b: cli.File, picks: List<Text>, SettleOptions)
 
 data CompareOptions {
   all: Bool,    // show the entries that agree too
   whole: Bool,  // don't go pile by pile
 }
 
+data SettleOptions {
+  whole: Bool,  // don't go pile by pile
+}
+
 Command is cli.Cli
 CompareOptions is cli.Cli
+SettleOptions is cli.Cli
 
 data Outcome { printed: Text, exit_code: u8 = 0 }
 
@@ -63,7 +73,8 @@ fn run(name: Str, strokes: [Stroke]) -> Tape {
 
 fn load(file: cli.File) -> Tape { run(file.text(), parse(file.text(), io.read(file.path()))) }
 
-data Rerun { strokes: List<Stroke>, printed: Text }
+// With none for `strokes`, the file stays byte for byte as it was.
+data Rerun { strokes: List<Stroke>?, printed: Text }
 
 // Saves the keystrokes that `change` makes of the file's contents, and returns what to print.
 fn save(file: cli.File, change: readonly fn([u8]?) -> Rerun fails Refusal | io.Error) -> Text {
@@ -72,7 +83,8 @@ fn save(file: cli.File, change: readonly fn([u8]?) -> Rerun fails Refusal | io.E
     rerun = change(contents)
     printed = rerun.printed
     is_saving = true
-    typing.write(rerun.strokes).into_bytes()
+    strokes = rerun.strokes else return contents else panic("only a file that exists is left alone")
+    typing.write(strokes).into_bytes()
   }) catch io.Error(error) {
     // The disk can fail once the new file is in place, and trying again would then do it twice.
     if not is_saving { fail error }
@@ -127,13 +139,16 @@ fn correct(file: cli.File, correction: Correction) -> Text {
   })
 }
 
+fn compare_tapes(first: Tape, second: Tape, as_one_pile: Bool) -> Comparison {
+  comparison.compare(first, second, as_one_pile) catch _ {
+    fail Refusal { message: "overflow: a tape's total needs more than 12 digits before the point" }
+  }
+}
+
 fn compare(first_file: cli.File, second_file: cli.File, options: CompareOptions) -> Outcome {
   first = load(first_file)
   second = load(second_file)
-  found = comparison.compare(first, second, as_one_pile: options.whole) catch _ {
-    fail Refusal { message: "overflow: a tape's total needs more than 12 digits before the point" }
-  }
-
+  found = compare_tapes(first, second, options.whole)
   Outcome {
     printed: report.print(
       found,
@@ -142,6 +157,50 @@ fn compare(first_file: cli.File, second_file: cli.File, options: CompareOptions)
       options.all,
     ),
     exit_code: if found.discrepancy_count() == 0 { 0 } else { 1 },
+  }
+}
+
+fn settle(first_file: cli.File, file: cli.File, words: [Text], options: SettleOptions) -> Text {
+  if words.is_empty() {
+    fail Refusal { message: "no picks were given. Name lines such as A5 or B4, or say all" }
+  }
+
+  save(file, contents => {
+    // A is read during B's turn, so that if they're one file, another run can't make them differ.
+    first = load(first_file)
+    saved = contents else fail io.error(file.path(), :missing)
+    second = run(file.text(), parse(file.text(), saved))
+    found = compare_tapes(first, second, options.whole)
+    picks = picking.read(words, found) catch unknown {
+      fail Refusal {
+        message: "no discrepancy is named by {unknown.words.map(word => "\"{word}\"").join(", ")}",
+      }
+    }
+
+    settlement = settling.settle(first, second, found, picks) catch obstacle {
+      fail Refusal { message: "not saved: {file.text()} {obstacle_text(obstacle)}" }
+    }
+
+    verdict = report.verdict(compare_tapes(first, settlement.tape, options.whole))
+    changes = printer.print_settled(settlement, second)
+    Rerun {
+      strokes: if changes.is_empty() {
+        none
+      } else {
+        settlement.tape.lines.map(line => line.stroke)
+      },
+      printed: "{changes}{verdict}\n",
+    }
+  })
+}
+
+fn obstacle_text(obstacle: Obstacle) -> Text {
+  match obstacle {
+    :jams(:kept(line) | :rewritten(line), key, fault) =>
+      "would stop at line {line} ({typing.key_text(key)}): {fault.message}"
+    :jams(:from_first(line), key, fault) =>
+      "would stop at the entry from A{line} ({typing.key_text(key)}): {fault.message}"
+    :changes_agreed(entry) => "would change at line {entry.line} ({typing.key_text(entry.key)}), where both tapes have {amount.show(entry.amount, 2)}"
   }
 }
 
@@ -164,6 +223,7 @@ fn perform(command: Command) -> Outcome {
       correct(file, Correction { line, change: :insert(read_keys(words)) })
     :remove(file, line) => correct(file, Correction { line, change: :remove })
     :compare(first, second, options) => return compare(first, second, options)
+    :settle(first, second, words, options) => settle(first, second, words, options)
   }
 
   Outcome { printed }

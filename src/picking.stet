@@ -1,16 +1,15 @@
 // Which of a comparison's discrepancies are to be settled.
-import ./comparison { Row }
+import ./comparison { Comparison, Row }
 
 // A line is counted from 1, on the first tape or the second.
 pub type Pick = every_one | first(Int) | second(Int)
 
 pub data NoSuchDiscrepancy { words: List<Text> }
 
-// Reads words such as A5, b4 and all. Fails with each one that names no discrepancy in these rows.
-pub fn read(words: [Text], rows: [Row]) -> Set<Pick> {
+// Reads words such as A5, b4 and all. Fails with each one that names no discrepancy.
+pub fn read(words: [Text], found: Comparison) -> Set<Pick> {
   var offered = Set.of([Pick.every_one])
-  for row in rows {
-    if not row.is_discrepancy() { continue }
+  for row in found.sections.flat_map(section => section.rows.filter(row => row.is_discrepancy())) {
     if row is :pair(entry, _) | :only_first(entry) { offered.add(:first(entry.line)) }
     if row is :pair(_, entry) | :only_second(entry) { offered.add(:second(entry.line)) }
   }

@@ -4,12 +4,12 @@ import ./typing
 
 // Lines 1 and 3 agree. A2 with B2, A4, B5 and the rounding are discrepancies.
 fn picked_differences(typed: Str) -> List<Money> {
-  rows = comparison.compare(
+  found = comparison.compare(
     tape.run(typing.read("1.005+ 45+ 3+ 7+ 6+ T")),
     tape.run(typing.read("1.005+ 54+ 3+ 6+ 20+ CUT T")),
-  ).sections[0].rows
-  picks = read(typed.words().map(word => "{word}"), rows)
-  rows.filter(row => is_picked(row, picks)).map(row => row.difference())
+  )
+  picks = read(typed.words().map(word => "{word}"), found)
+  found.sections[0].rows.filter(row => is_picked(row, picks)).map(row => row.difference())
 }
 
 test "a pick names a discrepancy by either of its lines, in any case and order" {

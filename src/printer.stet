@@ -6,8 +6,12 @@ import ./correction { Correction }
 import ./keys { Calculation, Stroke }
 import ./machine { Machine }
 import ./rounding { Exact }
+import ./settling { Settlement }
 import ./tape { Line, Tape, run }
 import ./typing
+
+// What a line was before a change: the figure that it printed, or a line of the other tape.
+type Past = was(Amount?) | from_first(line: Int)
 
 // Leaves out the first `skipped` lines.
 pub fn print(tape: Tape, skipped: Size = 0) -> Text { print_from(tape, skipped, _ => none) }
@@ -15,33 +19,58 @@ pub fn print(tape: Tape, skipped: Size = 0) -> Text { print_from(tape, skipped, 
 // Prints what a correction took out, and the lines that it reran, marking each figure that changed.
 pub fn print_rerun(tape: Tape, correction: Correction, earlier: [Stroke]) -> Text {
   start = correction.line - 1
-  heading = if correction.removed() == 0 {
-    ""
-  } else {
-    "Line {correction.line} was: {printf.replace_control_chars(typing.stroke_text(earlier[start]))}\n"
-  }
+  heading = if correction.removed() == 0 { "" } else { taken_out(correction.line, earlier[start]) }
 
   // A file that was edited by hand may not have run, and then it has no figures to compare with.
   before = run(earlier) catch _ { return heading + print(tape, start) }
-  heading + print_from(tape, start, at => before.lines[try correction.earlier_index(at)].figure)
+  heading
+    + print_from(tape, start, at => :was(before.lines[try correction.earlier_index(at)].figure))
 }
 
-fn print_from(tape: Tape, skipped: Size, earlier_figure: fn(Size) -> Amount?) -> Text {
+// Prints the same for settling the `earlier` tape, or nothing if that changed no line.
+pub fn print_settled(settlement: Settlement, earlier: Tape) -> Text {
+  origins = settlement.origins
+  var is_kept = List.filled(earlier.lines.size, false)
+  for origin in origins {
+    if origin is :kept(line) { is_kept[line - 1] = true }
+  }
+
+  var heading = ""
+  for at, line in earlier.lines {
+    if not is_kept[at] { heading += taken_out(at + 1, line.stroke) }
+  }
+
+  var start = 0
+  while origins.get(start) is some(:kept(line)) and line == start + 1 { start += 1 }
+  if heading.is_empty() and start == origins.size { return "" }
+  heading + print_from(settlement.tape, start, at => match origins[at] {
+    :kept(line) => :was(earlier.lines[line - 1].figure)
+    :rewritten(_) => none
+    :from_first(line) => :from_first(line)
+  })
+}
+
+fn taken_out(number: Int, stroke: Stroke) -> Text {
+  "Line {number} was: {printf.replace_control_chars(typing.stroke_text(stroke))}\n"
+}
+
+fn print_from(tape: Tape, skipped: Size, past: fn(Size) -> Past?) -> Text {
   var rows = List<List<Text>>()
-  for at in skipped..tape.lines.size { rows.push(row(at + 1, tape.lines[at], earlier_figure(at))) }
+  for at in skipped..tape.lines.size { rows.push(row(at + 1, tape.lines[at], past(at))) }
   if tape.machine.items > 0 { rows.push(untotaled_row(tape.machine)) }
   amount.align_points(edit rows, 1)
   unicode.format_table(rows, [:right, :right])
 }
 
-fn row(number: Int, line: Line, earlier_figure: Amount?) -> List<Text> {
+fn row(number: Int, line: Line, past: Past?) -> List<Text> {
   places = line.before.switch.places
   figure = line.figure.map(value => amount.show(value, places)) else ""
   var annotation = explanation(line)
-  if earlier_figure is some(was) and line.figure != was {
+  if past is some(:was(some(was))) and line.figure != was {
     annotation += " (was {amount.show(was, places)})"
   }
 
+  if past is some(:from_first(source)) { annotation += " (from A{source})" }
   if not line.stroke.note.is_empty() { annotation += " # {line.stroke.note}" }
   ["{number}", figure, symbol(line), annotation.trim()]
 }

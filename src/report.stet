@@ -59,7 +59,7 @@ fn is_listed(row: Row, shows_all: Bool) -> Bool {
   }
 }
 
-fn verdict(comparison: Comparison) -> Text {
+pub fn verdict(comparison: Comparison) -> Text {
   count = comparison.discrepancy_count()
   if count == 0 { return "The tapes agree." }
   difference = signed(comparison.second_total - comparison.first_total)
