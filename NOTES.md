@@ -7,6 +7,10 @@
 - Is the figure above the last `+` of `5+ M+ +` "an entry's"? I took it to be M+'s, as it is for a
   carry. So `settle` reruns that `+`, and refuses if it agreed with A and would change. The same goes
   for the last `+` of `5+ S +` and `5+ T + +`.
+- May two tapes that are settled both ways at the same instant each follow the other as it was? They
+  can, since `settle` takes its turn at B and only reads A. Each tape is whole, but a discrepancy that
+  both runs picked changes sides, and their closing sentences miss it. Ruling that out needs a lock on
+  something besides the two files, which is all that the program may touch.
 
 ## Rules that must always hold
 1. Every subtotal and total equals the entries above it, back to the last total, under the rounding
@@ -83,5 +87,3 @@
   with neither "(was ...)" nor "(from ...)". It's rewritten too if no figure is left above it.
 - If B can't be settled, the error names the first line that would jam or change, by B's old number,
   or as "the entry from A5" if it's being put in.
-- `settle` reads A once it has its turn at B, and doesn't hold A. So if two tapes are settled both ways
-  at the same instant, each may follow the other as it was.

@@ -511,18 +511,53 @@ test "two commands at once act as if one ran after the other" (
   with_tool(() => check_concurrent(first.arguments, second.arguments))
 }
 
+// In the first, a is changed. In the second it's only read, and in the last it's both tapes.
+test "settling and another command at once act as if one ran after the other" with scenarios {
+  settling_command = each("settle b a all", "settle a b all", "settle a a all")
+  other = each("add a 1+", "remove a 1", "settle b a B2")
+
+  // These two save different files, and so don't take turns. The next test has them.
+  if settling_command == "settle a b all" and other == "settle b a B2" { return }
+  with_two_tapes(() => {
+    if each(false, true) {
+      check_concurrent(settling_command, other)
+    } else {
+      check_concurrent(other, settling_command)
+    }
+  })
+}
+
+test "settled both ways at once, each tape follows the other as it found it" with scenarios {
+  (first, second) = ("45.00 +\n", "54.00 +\n")
+  scenarios.run(main, autostart: false, files: [("a", first), ("b", second)], () => {
+    simulate(only: [], () => {
+      forward = start_command("settle a b all")
+      backward = start_command("settle b a all")
+      expect forward.wait_for_exit(1h) == 0 and backward.wait_for_exit(1h) == 0
+    })
+
+    expect [(first, first), (second, second), (second, first)].any(
+      ((a, b)) => read_file("a") == a and read_file("b") == b
+    )
+  })
+}
+
+fn with_two_tapes(scene: fn()) {
+  scenarios.run(main, autostart: false, files: [("a", receipts), ("b", "10+ 54+ 7+ T")], scene)
+}
+
 const saving_commands: List<Text> = [
-  "add a 1+ 2+", "add new 1+", "correct a 1 3+", "insert a 2 4+", "remove a 1",
+  "add a 1+ 2+", "add new 1+", "correct a 1 3+", "insert a 2 4+", "remove a 1", "settle b a all",
 ]
 
 test "whatever fails, the tape is the old one or the new one" with scenarios {
   command = each(saving_commands)
-  with_tool(() => check_all_or_nothing(command))
+  with_two_tapes(() => check_all_or_nothing(command))
 }
 
 test "whatever fails, an error with no warning means that nothing changed" with scenarios {
   command = each(saving_commands)
-  with_tool(() => {
+  with_two_tapes(() => {
     var outcome = CommandResult {}
     simulate(() => outcome = run_command(command))
     if outcome.exit_code == 2 and not outcome.stderr.contains("may have changed") {

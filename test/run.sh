@@ -46,3 +46,21 @@ grep -qF '3 discrepancies, for a difference of -180,001.47.' out
 awk 'BEGIN { for (n = 1; n <= 200000; n++) print n ".25+ T +" }' | "$PROGRAM" add carried > out
 "$PROGRAM" compare first carried > out
 grep -qF '20,000,150,000.00' out
+
+# 5,000 discrepancies among 200,000 receipts, settled by all and then by their lines.
+awk 'BEGIN {
+  for (n = 1; n <= 200000; n++) {
+    if (n % 120 != 0) { print n (n % 120 == 40 ? ".52+" : ".25+"); line++ }
+    if (n % 120 == 80) { print n ".07+"; print "B" ++line > "picks" }
+    else if (n % 40 == 0) print "A" n > "picks"
+  }
+  print "T"
+}' > by_all
+cp by_all by_lines
+[ "$(wc -l < picks)" -eq 5000 ]
+"$PROGRAM" settle first by_all all > out
+tail -n 1 out | grep -qxF 'The tapes agree.'
+cmp first by_all
+"$PROGRAM" settle first by_lines $(cat picks) | cmp - out
+cmp first by_lines
+"$PROGRAM" --help | grep -qF 'settle A B'
