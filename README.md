@@ -1,7 +1,7 @@
 # tape
 
 A decimal adding machine for the terminal. It keeps its tape in a file, reruns the tape after a
-correction, and compares two tapes to find why their totals differ.
+correction, compares two tapes to find why their totals differ, and settles the discrepancies.
 
 Build it with `stet release -o out/tape`, and put out/ on your PATH.
 
@@ -87,6 +87,37 @@ A carry is only a `+` with no amount, when the last figure printed above it is a
 and MC may come between. A total that's brought forward any other way is an entry, and so counts
 again: a second `+`, `S +`, `T -`, `MR +`, a calculation on the total, or keying it again by hand.
 
+## Settling
+`tape settle A B PICKS...` makes B follow A in the discrepancies that you pick, in one save. Pick one by
+either of its lines in the report, as in `A5` or `b4`, or say `all` for every one but rounding. Give
+`--whole` if you compared with it. A is never changed, so where B was right, settle the other way round.
+Compare again first, since settling moves B's line numbers.
+
+```
+$ tape settle first second B4 B5 A5
+Line 4 was: 8.20 +
+Line 5 was: 199.50 +
+4   19.95  +  (from A4)
+5    7.50  +  (from A5)
+6   61.07  +
+7  154.06  T  total of 6 items (was 334.31)
+The tapes agree.
+```
+
+- An entry that's only on B is removed.
+- One that's only on A is put in, with its note. **Its place is a guess,** usually just below the
+  receipt that it follows on A, so check any subtotal that matters to you.
+- Where the amounts differ, B's line stays if it has come right by itself, as a percentage may.
+  Otherwise it's replaced, and keeps its note, or takes A's if it has none.
+- A new line gets A's keys if they make A's amount in that place, and otherwise the plain amount.
+- A bare `+` or `-` that repeated an entry keeps its amount unless you pick it, and is rewritten as
+  that amount if need be. Every other line keeps its keys, and is rerun.
+
+Nothing is saved if a pick names no discrepancy, if an entry that agreed with A would change its
+amount, or if the tapes can't be run or compared, before or after. If the entry is a percentage,
+`correct` it to its plain amount, and settle again.
+
+## Exit codes
 The exit code is 0 for success, 1 if `compare` found a discrepancy, 2 for an error, and 3 if the
 work was done but couldn't be printed. If the output's reader goes away, as `head` does, it's 141.
 
