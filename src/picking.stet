@@ -34,13 +34,21 @@ fn read_pick(word: Str) -> Pick? {
   :second(try (try name.strip_prefix("B")).parse_digits(10))
 }
 
+pub spec fn is_named(row: Row, picks: Set<Pick>) -> Bool {
+  picks.has(:every_one)
+    or (row.first() is some(entry) and picks.has(:first(entry.line)))
+    or (row.second() is some(partner) and picks.has(:second(partner.line)))
+}
+
 pub fn is_picked(row: Row, picks: Set<Pick>) -> Bool {
-  is_named = match row {
+  claim result == (row.first()?.amount != row.second()?.amount and is_named(row, picks))
+
+  has_line = match row {
     :pair(first, second) => picks.has(:first(first.line)) or picks.has(:second(second.line))
     :only_first(entry) => picks.has(:first(entry.line))
     :only_second(entry) => picks.has(:second(entry.line))
     :rounding(_, _) => return false
   }
 
-  row.is_discrepancy() and (is_named or picks.has(:every_one))
+  row.is_discrepancy() and (has_line or picks.has(:every_one))
 }

@@ -38,7 +38,7 @@ spec fn printed_totals(lines: [Line]) -> Int {
 }
 
 // The last figure printed, if it's a T's.
-spec fn total_above(lines: [Line]) -> Int? {
+pub spec fn total_above(lines: [Line]) -> Int? {
   claim if result is not none {
     result == last_figure(lines) and entries_since_total(lines) == 0
   }
@@ -59,8 +59,26 @@ spec fn carries(lines: [Line]) -> [Int] {
     + if is_carry(last, above) and last.figure is some(figure) { [figure.units] } else { [] }
 }
 
+pub spec fn entry_units(line: Line, above: [Line]) -> Int? {
+  match (line.stroke.key, line.figure) {
+    _ if is_carry(line, above) => none
+    (:post(_, :add), some(figure)) => figure.units
+    (:post(_, :subtract), some(figure)) => -figure.units
+    else => none
+  }
+}
+
+// How many of a tape's entries are for this amount.
+pub spec fn times_entered(units: Int, lines: [Line]) -> Int {
+  last = lines.last() else return 0
+  above = lines[..lines.size - 1]
+  times_entered(units, above) + if entry_units(last, above) == units { 1 } else { 0 }
+}
+
 // The line's amount, if it's an entry when it comes after those above.
 pub fn entered(line: Line, above: [Line]) -> Amount? {
+  claim units_of(result) == entry_units(line, above)
+
   :post(figure, posting) = line.stroke.key else return none
   if posting.register is not :sum { return none }
   if figure is :plain(none) and posting is :add and ends_with_total(above) { return none }
@@ -68,7 +86,11 @@ pub fn entered(line: Line, above: [Line]) -> Amount? {
 }
 
 fn ends_with_total(lines: [Line]) -> Bool {
-  for line in reverse lines {
+  claim result == (total_above(lines) is not none)
+
+  for at, line in reverse lines {
+    invariant total_above(lines) == total_above(lines[..at])
+
     if line.figure is not none { return line.stroke.key is :total }
   }
 
@@ -137,6 +159,13 @@ spec fn last_rounding(lines: [Line]) -> Int {
   } else {
     earlier
   }
+}
+
+pub proof fn piles_have_each_entry(units: Int, lines: [Line]) {
+  claim piles_on(lines).flat_map(pile => pile.entries).count(entry => entry.units == units)
+    == times_entered(units, lines)
+
+  if lines.size > 0 { piles_have_each_entry(units, lines[..lines.size - 1]) }
 }
 
 pub spec fn is_merged(whole: SeenPile, piles: [SeenPile]) -> Bool {

@@ -1,6 +1,6 @@
 // Lays out the lines of a settled tape. Their keys are chosen later, as it's run.
 import ./comparison { Comparison, Row, Section }
-import ./picking { Pick, is_picked }
+import ./picking { Pick, is_named, is_picked }
 import ./piles { Entry }
 import ./tape { Line, Tape }
 
@@ -12,11 +12,66 @@ pub type Step =
   | follow(first: Entry, second: Entry)  // a picked pair
   | put_in(Entry, below: Int)            // a picked entry that's only on the first tape
 
+// The amount that the step's line has to be an entry for, in millionths.
+pub spec fn Step.due(self) -> Int? {
+  if self is :agreed(entry) | :follow(entry, _) | :put_in(entry, _) {
+    entry.amount.units
+  } else {
+    none
+  }
+}
+
+// The step that keeps this row's entry on the second tape, if it agrees or isn't picked.
+pub spec fn sparing_step(row: Row, picks: Set<Pick>) -> Step? {
+  entry = row.second() else return none
+  if row.first()?.amount == entry.amount { return :agreed(entry) }
+  if is_named(row, picks) { none } else { :unpicked(entry) }
+}
+
+spec fn spares(steps: [Step], rows: [Row], picks: Set<Pick>) -> Bool {
+  every row in rows {
+    if sparing_step(row, picks) is some(step) { steps.has(step) }
+  }
+}
+
+pub spec fn times_due(units: Int, steps: [Step]) -> Int { steps.count(step => step.due() == units) }
+
+pub spec fn times_on_first(units: Int, rows: [Row]) -> Int {
+  rows.count(row => row.first() is some(entry) and entry.amount.units == units)
+}
+
 // An entry that's to be removed gets no step.
 pub fn plan(found: Comparison, picks: Set<Pick>, second: Tape) -> List<Step> {
+  claim every section in found.sections { spares(result, section.rows, picks) }
+
+  // With everything picked, the steps call for just the first tape's amounts.
+  claim if picks.has(:every_one) {
+    every step in result { step is not :unpicked(_) }
+  }
+
+  claim if picks.has(:every_one) {
+    every units: Int {
+      times_due(units, result) == found.sections.sum(section => times_on_first(units, section.rows))
+    }
+  }
+
   places = clear_places(second.lines)
   var steps = reruns(second.lines)
-  for section in found.sections { steps += entry_steps(section, picks, places) }
+  for at, section in found.sections {
+    invariant every done in found.sections[..at] { spares(steps, done.rows, picks) }
+    invariant if picks.has(:every_one) {
+      every step in steps { step is not :unpicked(_) }
+    }
+
+    invariant if picks.has(:every_one) {
+      every units: Int {
+        times_due(units, steps)
+          == found.sections[..at].sum(done => times_on_first(units, done.rows))
+      }
+    }
+
+    steps += entry_steps(section, picks, places)
+  }
 
   // The sort is stable and the rows follow the first tape, so entries in one place keep its order.
   steps.sort_by_int(step => step.position())
@@ -32,6 +87,8 @@ fn Step.position(self) -> Int {
 }
 
 fn reruns(lines: [Line]) -> List<Step> {
+  claim every step in result { step is :rerun(_) }
+
   var steps = List<Step>()
   for at, line in lines {
     if piles.entered(line, lines[..at]) is none { steps.push(:rerun(at + 1)) }
@@ -41,9 +98,31 @@ fn reruns(lines: [Line]) -> List<Step> {
 }
 
 fn entry_steps(section: Section, picks: Set<Pick>, places: [Int]) -> List<Step> {
+  claim spares(result, section.rows, picks)
+  claim if picks.has(:every_one) {
+    every step in result { step is not :unpicked(_) }
+  }
+
+  claim if picks.has(:every_one) {
+    every units: Int {
+      times_due(units, result) == times_on_first(units, section.rows)
+    }
+  }
+
   var steps = List<Step>()
   var below = if section.second.entries.first() is some(top) { top.line - 1 } else { 0 }
-  for row in section.rows {
+  for at, row in section.rows {
+    invariant spares(steps, section.rows[..at], picks)
+    invariant if picks.has(:every_one) {
+      every step in steps { step is not :unpicked(_) }
+    }
+
+    invariant if picks.has(:every_one) {
+      every units: Int {
+        times_due(units, steps) == times_on_first(units, section.rows[..at])
+      }
+    }
+
     if row is :pair(_, partner) { below = partner.line }
     if step_for(row, is_picked(row, picks), places[below]) is some(step) { steps.push(step) }
   }

@@ -4,9 +4,9 @@ import ./amount { Amount }
 import ./comparison { Comparison }
 import ./keys { Key, Stroke }
 import ./machine { Fault }
-import ./picking { Pick }
-import ./piles { Entry, entered }
-import ./planning { Step }
+import ./picking { Pick, is_named }
+import ./piles { Entry, entered, entry_units, times_entered, total_above }
+import ./planning { Step, times_due, times_on_first }
 import ./tape { Line, Tape }
 
 // Where a settled line came from, by the number that it was compared with.
@@ -19,12 +19,111 @@ pub type Obstacle = jams(Origin, Key, Fault) | changes_agreed(Entry)
 
 // `found` is the comparison of these two tapes. Fails with an Obstacle.
 pub fn settle(first: Tape, second: Tape, found: Comparison, picks: Set<Pick>) -> Settlement {
+  // An entry that agreed keeps its amount, and a plain amount that wasn't picked keeps its line.
+  claim if succeeds {
+    every section in found.sections {
+      every row in section.rows {
+        if row is :pair(partner, entry) and partner.amount == entry.amount {
+          result.keeps_amount(entry)
+        }
+      }
+    }
+  }
+
+  claim if succeeds {
+    every section in found.sections {
+      every row in section.rows {
+        if row.second() is some(entry) and not is_named(row, picks) {
+          result.keeps_stroke(entry.line, second)
+        }
+      }
+    }
+  }
+
+  claim if succeeds and picks.has(:every_one) {
+    every units: Int {
+      times_entered(units, result.tape.lines)
+        == found.sections.sum(section => times_on_first(units, section.rows))
+    }
+  }
+
+  key_in(planning.plan(found, picks, second), first, second)
+}
+
+spec fn Settlement.keeps_amount(self, entry: Entry) -> Bool {
+  any at, line in @tape.lines {
+    (@origins.get(at) == Origin.kept(entry.line)
+        or @origins.get(at) == Origin.rewritten(entry.line))
+      and entry_units(line, @tape.lines[..at]) == entry.amount.units
+  }
+}
+
+// Unless it was a bare + or -, that line of the earlier tape still has its keys and its note.
+spec fn Settlement.keeps_stroke(self, number: Int, earlier: Tape) -> Bool {
+  any at, line in @tape.lines {
+    @origins.get(at) is some(origin) and is_unchanged(line, origin, number, earlier)
+  }
+}
+
+spec fn is_unchanged(line: Line, origin: Origin, number: Int, earlier: Tape) -> Bool {
+  earlier.lines.get(number - 1) is some(was)
+    and (was.stroke.key is :post(:plain(none), _)
+      or (origin is :kept(source) and source == number and line.stroke == was.stroke))
+}
+
+spec fn carries_out(step: Step, line: Line, above: [Line], origin: Origin, second: Tape) -> Bool {
+  match step {
+    :agreed(entry) => is_unchanged(line, origin, entry.line, second)
+      and (origin == :kept(entry.line) or origin == :rewritten(entry.line))
+      and entry_units(line, above) == entry.amount.units
+    :unpicked(entry) => is_unchanged(line, origin, entry.line, second)
+    else => true
+  }
+}
+
+fn key_in(steps: [Step], first: Tape, second: Tape) -> Settlement {
+  claim if succeeds {
+    result.tape.lines.size == steps.size
+      and result.origins.size == steps.size
+      and every at, step in steps {
+        carries_out(
+          step,
+          result.tape.lines[at],
+          result.tape.lines[..at],
+          result.origins[at],
+          second,
+        )
+      }
+  }
+
+  spec is_all_due = every step in steps { step is not :unpicked(_) }
+  claim if succeeds and is_all_due {
+    every units: Int {
+      times_entered(units, result.tape.lines) == times_due(units, steps)
+    }
+  }
+
   var settled = Tape.new(), origins = List<Origin>()
-  for step in planning.plan(found, picks, second) {
+  for at, step in steps {
+    invariant settled.lines.size == at and origins.size == at
+    invariant every done in 0..at {
+      carries_out(steps[done], settled.lines[done], settled.lines[..done], origins[done], second)
+    }
+
+    invariant if is_all_due {
+      every units: Int {
+        times_entered(units, settled.lines) == times_due(units, steps[..at])
+      }
+    }
+
     (stroke, origin) = choose(step, first, second, settled)
     key = stroke.key
-    value = would_enter(key, settled)
     settled.press(stroke) catch jam { fail Obstacle.jams(origin, key, jam.fault) }
+    value = entered(settled.lines[at], settled.lines[..at])
+    if step is :rerun(_) and value is not none {
+      panic("nothing comes between a total and its carry")
+    }
+
     if step is :agreed(entry) and value != entry.amount { fail Obstacle.changes_agreed(entry) }
     origins.push(origin)
   }
@@ -34,6 +133,10 @@ pub fn settle(first: Tape, second: Tape, found: Comparison, picks: Set<Pick>) ->
 
 // What to key for a step, below the lines that have been settled.
 fn choose(step: Step, first: Tape, second: Tape, settled: Tape) -> (Stroke, Origin) {
+  claim if step is :follow(wanted, _) | :put_in(wanted, _) {
+    makes(result.0.key, wanted.amount, settled)
+  }
+
   match step {
     :rerun(line) => (second.lines[line - 1].stroke, :kept(line))
     :agreed(entry) | :unpicked(entry) => {
@@ -56,6 +159,16 @@ fn choose(step: Step, first: Tape, second: Tape, settled: Tape) -> (Stroke, Orig
   }
 }
 
+// Whether this key, if it's pressed next, is an entry for this amount.
+spec fn makes(key: Key, value: Amount, settled: Tape) -> Bool {
+  settled.machine.model().prints(key) returns printed and match key {
+    :post(:plain(none), :add) if total_above(settled.lines) is not none => false
+    :post(_, :add) => printed == value.units
+    :post(_, :subtract) => printed == -value.units
+    else => false
+  }
+}
+
 // An entry of the first tape, with its own keys if they come to the same amount here.
 fn copied(entry: Entry, first: Tape, settled: Tape) -> Stroke {
   stroke = first.lines[entry.line - 1].stroke
@@ -69,6 +182,8 @@ fn plain_key(value: Amount) -> Key {
 
 // The amount of the entry that this key would make next, if it would run and make one.
 fn would_enter(key: Key, settled: Tape) -> Amount? {
+  claim if result is some(value) { makes(key, value, settled) }
+
   var machine = copy settled.machine
   figure = machine.press(key) catch _ { return none }
   entered(Line { stroke: Stroke { key }, figure, before: settled.machine }, settled.lines)
