@@ -157,9 +157,18 @@ Comparing:
   order show none, unless they were rounded to another total.
 - Two tapes that run are refused only if the total of a pile, or of a whole tape, overflows.
 
+Settling, when it isn't refused:
+- After `all`, B's entries are just A's amounts, each as often.
+- An entry that agreed with A is still on B, for the same amount.
+- An entry that wasn't picked is still on B with its keys and its note, unless it was a bare + or -.
+- The settled tape is what keying its lines on a cleared machine prints. Only B is saved.
+
 ## What's checked on every run
 - That no entry is paired twice. If one is, `compare` stops with a panic. The proof about shuffled
   piles rests on this check.
+- That settling changes no entry that agreed, or else it's refused, and that it turns no carry into an
+  entry, or else it stops with a panic and saves nothing. The first two proofs about settling rest on
+  these checks.
 
 ## What's only tested
 On generated inputs, as well as examples:
@@ -174,8 +183,13 @@ On generated inputs, as well as examples:
   file.
 - Recognizing swapped digits and slipped points, and that one slip in a pile that's in the same or
   the opposite order is one discrepancy, however many receipts are equal.
+- That `settle` does what a slow model of its rules does: where an entry goes, the order of the lines,
+  their keys and notes, that a bare + or - keeps its amount, which lines are printed and marked, and
+  that it's refused just when a line would jam or an entry that agreed would change.
 
 On examples:
+- That a pick that names no discrepancy is refused, and that `settle` leaves B's file byte for byte if
+  there's nothing to change.
 - That each command passes its own files and options to the proved code.
 - The other annotations, such as "(was 55.00)", the exit codes, which unequal amounts are put side by
   side, and the causes that are named.

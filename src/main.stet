@@ -213,6 +213,11 @@ fn perform(command: Command) -> Outcome {
     succeeds == (io.update returned _)
   }
 
+  // Settling saves only to B.
+  claim before save(file, _) {
+    if command is :settle(_, second, _, _) { identical(file, second) } else { true }
+  }
+
   printed = match command {
     :run(words) => printer.print(run("the tape", read_keys(words)))
     :add(file, words) => add(file, words)

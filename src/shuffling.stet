@@ -56,7 +56,7 @@ pub proof fn amount_is_not_blamed(section: Section, value: Amount) {
 }
 
 // Lists that have each entry equally often have each amount equally often.
-proof fn amounts_are_counted(sides: [Entry?], entries: [Entry], value: Amount) {
+pub proof fn amounts_are_counted(sides: [Entry?], entries: [Entry], value: Amount) {
   require every entry: Entry {
     sides.count(side => side == entry) == entries.count_of(entry)
   }

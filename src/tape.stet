@@ -20,6 +20,10 @@ pub type Tape { pub readonly lines: List<Line> = [], pub readonly machine: Machi
   claim every at in 0..@lines.size { repeats(@lines[at], @lines[..at]) }
   claim units_of(@machine.above) == last_figure(@lines)
 
+  // However a tape was made, it's what keying its lines on a cleared machine prints.
+  claim every at, line in @lines { follows(line, @lines[..at].map(each => each.stroke)) }
+  claim replay(@lines.map(line => line.stroke)) returns now and @machine.model() == now
+
 // The line, counted from 1, at which the machine stopped.
 pub data Jam { line: Int, stroke: Stroke, fault: Fault }
 

@@ -1,0 +1,46 @@
+// Proves what a settled tape is, from just the two tapes and the picks.
+import ./comparison { Section }
+import ./picking { Pick }
+import ./piles { piles_on, times_entered }
+import ./planning { times_on_first }
+import ./settling
+import ./shuffling
+import ./amount { Amount }
+import ./tape { Tape }
+
+// After settling all, the second tape has each amount just as often as the first.
+pub proof fn all_leaves_the_same_amounts(
+  first: Tape,
+  second: Tape,
+  as_one_pile: Bool,
+  picks: Set<Pick>,
+  value: Amount,
+) {
+  claim if picks.has(:every_one)
+      and comparison.compare(first, second, as_one_pile) returns found
+      and settling.settle(first, second, found, picks) returns settlement {
+    times_entered(value.units, settlement.tape.lines) == times_entered(value.units, first.lines)
+  }
+
+  if comparison.compare(first, second, as_one_pile) returns found {
+    piles.piles_have_each_entry(value.units, first.lines)
+    rows_have_each_entry(found.sections, value)
+  }
+}
+
+proof fn rows_have_each_entry(sections: [Section], value: Amount) {
+  claim sections.sum(section => times_on_first(value.units, section.rows))
+    == sections
+      .map(section => section.first.seen())
+      .flat_map(pile => pile.entries)
+      .count(entry => entry.units == value.units)
+
+  if sections.last() is some(section) {
+    rows_have_each_entry(sections[..sections.size - 1], value)
+    shuffling.amounts_are_counted(
+      section.rows.map(row => row.first()),
+      section.first.entries,
+      value,
+    )
+  }
+}
