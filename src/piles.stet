@@ -88,9 +88,7 @@ pub fn entered(line: Line, above: [Line]) -> Amount? {
 fn ends_with_total(lines: [Line]) -> Bool {
   claim result == (total_above(lines) is not none)
 
-  for at, line in reverse lines {
-    invariant total_above(lines) == total_above(lines[..at])
-
+  for line in reverse lines {
     if line.figure is not none { return line.stroke.key is :total }
   }
 

@@ -59,9 +59,6 @@ pub fn plan(found: Comparison, picks: Set<Pick>, second: Tape) -> List<Step> {
   var steps = reruns(second.lines)
   for at, section in found.sections {
     invariant every done in found.sections[..at] { spares(steps, done.rows, picks) }
-    invariant if picks.has(:every_one) {
-      every step in steps { step is not :unpicked(_) }
-    }
 
     invariant if picks.has(:every_one) {
       every units: Int {
@@ -112,11 +109,6 @@ fn entry_steps(section: Section, picks: Set<Pick>, places: [Int]) -> List<Step> 
   var steps = List<Step>()
   var below = if section.second.entries.first() is some(top) { top.line - 1 } else { 0 }
   for at, row in section.rows {
-    invariant spares(steps, section.rows[..at], picks)
-    invariant if picks.has(:every_one) {
-      every step in steps { step is not :unpicked(_) }
-    }
-
     invariant if picks.has(:every_one) {
       every units: Int {
         times_due(units, steps) == times_on_first(units, section.rows[..at])
