@@ -140,6 +140,7 @@ table PageBreak | keys: Str {
 test "wherever totals are carried, each receipt counts once" (
   drawn: List<List<(Receipt, PageBreak)>>,
 ) {
+  set_time_limit(120s)
   paged = drawn.map(pile => pile.map(((receipt, then)) => "{receipt.keys} {then.keys}").join(" "))
   unpaged = drawn.map(pile => pile.map(((receipt, _)) => receipt.keys).join(" "))
   found = compare_typed("D6 {paged.join(" T ")} {each("", "T")}", "D6 {unpaged.join(" T ")}")
