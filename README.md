@@ -160,8 +160,9 @@ Comparing:
 Settling, when it isn't refused:
 - After `all`, B's entries are just A's amounts, each as often.
 - An entry that agreed with A is still on B, for the same amount.
-- An entry that wasn't picked is still on B with its keys and its note, unless it was a bare + or -.
+- An entry of B's that wasn't picked still has its keys and its note, unless it was a bare + or -.
 - The settled tape is what keying its lines on a cleared machine prints. Only B is saved.
+  That nothing changes if A and B are one file is only tested.
 
 ## What's checked on every run
 - That no entry is paired twice. If one is, `compare` stops with a panic. The proof about shuffled
