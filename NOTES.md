@@ -1,16 +1,7 @@
 # Notes
 
 ## Open questions about the spec
-- When `settle` finds the place for an entry, is "B's next line" on B as it was compared? I took it
-  so, even if that line is about to be removed or rewritten. So if 7 goes in below the 20 of
-  `20+ 5+ M+` while the 5 is removed, B becomes `20+ 7+ M+`, and M+ takes the 7.
-- Is the figure above the last `+` of `5+ M+ +` "an entry's"? I took it to be M+'s, as it is for a
-  carry. So `settle` reruns that `+`, and refuses if it agreed with A and would change. The same goes
-  for the last `+` of `5+ S +` and `5+ T + +`.
-- May two tapes that are settled both ways at the same instant each follow the other as it was? They
-  can, since `settle` takes its turn at B and only reads A. Each tape is whole, but a discrepancy that
-  both runs picked changes sides, and their closing sentences miss it. Ruling that out needs a lock on
-  something besides the two files, which is all that the program may touch.
+None.
 
 ## Rules that must always hold
 1. Every subtotal and total equals the entries above it, back to the last total, under the rounding
@@ -83,7 +74,15 @@
   A's pile, whether or not that pair agrees. With none, it goes just above the first entry of B's pile,
   or else at B's top. While B's next line to print a figure uses the figure above, the place moves to
   just below that line. Several in one place keep A's order.
+- "B's next line" is on B as it was compared, even if that line is about to be removed or rewritten.
+  So if 7 goes in below the 20 of `20+ 5+ M+` while the 5 is removed, B becomes `20+ 7+ M+`, and M+
+  takes the 7.
+- The figure above the last `+` of `5+ M+ +`, `5+ S +` or `5+ T + +` isn't an entry's. So `settle`
+  reruns that `+`, and refuses if it agreed with A and would change.
 - A bare `+` or `-` that `settle` rewrites gets `-` if its amount is negative, else `+`, and is printed
   with neither "(was ...)" nor "(from ...)". It's rewritten too if no figure is left above it.
 - If B can't be settled, the error names the first line that would jam or change, by B's old number,
   or as "the entry from A5" if it's being put in.
+- `settle` takes its turn at B and only reads A. So two tapes that are settled both ways at once may
+  each follow the other as it was. Each tape is whole, but a discrepancy that both runs picked changes
+  sides, and their closing sentences miss it.

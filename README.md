@@ -91,7 +91,8 @@ again: a second `+`, `S +`, `T -`, `MR +`, a calculation on the total, or keying
 `tape settle A B PICKS...` makes B follow A in the discrepancies that you pick, in one save. Pick one by
 either of its lines in the report, as in `A5` or `b4`, or say `all` for every one but rounding. Give
 `--whole` if you compared with it. A is never changed, so where B was right, settle the other way round.
-Compare again first, since settling moves B's line numbers.
+Compare again first, since settling moves B's line numbers. **Don't settle two tapes both ways at once:**
+let one run finish first, or a discrepancy may just change sides while both runs say that it's gone.
 
 ```
 $ tape settle first second B4 B5 A5
