@@ -1,7 +1,13 @@
 # Notes
 
 ## Open questions about the spec
-None.
+- What should `compare --min` print when the small discrepancies don't cancel out? Just leaving them
+  out, as its ticket says, would break rule 2, which is SPEC.md's and which the ticket doesn't lift. So
+  I kept the rule: one row above `Total` then gives their sum. If they cancel out, as in all of the
+  ticket's cases, there's no such row.
+- Should each `Pile` row still be the sum of the rows above it under `--min`? I took rule 2 to be about
+  whole tapes, so the one row covers all the piles, and a `Pile` row includes small discrepancies that
+  aren't shown above it.
 
 ## Rules that must always hold
 1. Every subtotal and total equals the entries above it, back to the last total, under the rounding
@@ -19,6 +25,8 @@ None.
 11. Settling never changes A, nor the amount of an entry that agreed, nor a plain amount that I didn't
     pick.
 12. B is settled whole or not at all, and is then just what I'd have got by keying it that way.
+13. `compare --min AMOUNT` never leaves out a discrepancy of AMOUNT or more.
+14. `--min` changes no total, no count of discrepancies and no exit code.
 
 ## Other rules
 - The machine holds 12 digits before the point and 6 after.
@@ -68,6 +76,12 @@ None.
 - One of two equal receipts side by side is a double entry, unless the slip is in the same place. So
   in a shuffled pile, one such slip may be listed as a double entry and an omission. In any pile, so
   is a wrong amount that no single slip explains.
+- An entry for zero that's on only one tape is small under any `--min` but 0. Entries that agree are
+  never counted as small.
+- The row for the sum of the small discrepancies has only a B - A, which is printed in full even if
+  it's more than the machine holds. It isn't counted as a discrepancy, and `--all` has no such row.
+- `--min` takes the next argument, whatever it is. One that isn't an amount, or that the machine can't
+  hold, is refused before either tape is read.
 - `settle` refuses a pick that names no discrepancy even beside `all`, and lists each such pick as it
   was typed. No pick names a rounding row.
 - An entry that `settle` puts in goes just below the partner of the nearest paired entry above it in
