@@ -50,6 +50,14 @@ pub fn show(value: Money, places: Places) -> Text {
   text.trim_suffix(".")
 }
 
+// Prints a number of millionths with its sign, to at least two decimals, however large it is.
+pub fn show_sum(units: i128) -> Text {
+  sign = if units < 0 { "-" } else if units > 0 { "+" } else { "" }
+  whole = units.abs() / 1_000_000
+  fraction = Money.units(Int(units.abs() % 1_000_000))
+  "{sign}{whole.text().with_commas()}{show(fraction, 2).trim_prefix("0")}"
+}
+
 // Pads a column of printed amounts on the right, so that their points line up when it's set flush
 // right.
 pub fn align_points(edit rows: [List<Text>], column: Size) {

@@ -1,7 +1,7 @@
 // Prints a comparison, and names the likely cause of each discrepancy.
 import printf
 import unicode
-import ./amount { Amount, Money }
+import ./amount { Amount, Keyed, Money }
 import ./comparison { Comparison, Row, Section }
 import ./piles { Entry }
 import ./slips
@@ -10,11 +10,19 @@ import ./tape { Tape }
 pub data Named { name: Str, tape: read Tape }
 
 // Lists the discrepancies and any rounding, and with `shows_all` the entries that agree too.
-pub fn print(comparison: Comparison, first: Named, second: Named, shows_all: Bool) -> Text {
+// Without it, the discrepancies under `minimum` have no rows of their own.
+pub fn print(
+  comparison: Comparison,
+  first: Named,
+  second: Named,
+  shows_all: Bool,
+  minimum: Keyed = 0,
+) -> Text {
+  shown_from: Keyed = if shows_all { 0 } else { minimum }
   var table: List<List<Text>> = [["Line", "A", "Line", "B", "B - A"]]
   for at, section in comparison.sections {
     paired = paired_lines(section)
-    listed = listed_rows(section, shows_all)
+    listed = listed_rows(section, shows_all, shown_from)
     for row in listed {
       remark = "{cause(row, section, paired)} {notes(row, first.tape, second.tape)}".trim()
       table.push(figures(row) + [remark])
@@ -25,20 +33,27 @@ pub fn print(comparison: Comparison, first: Named, second: Named, shows_all: Boo
     }
   }
 
+  // The B - A column has to add up to the difference in the totals, whatever is left out.
+  left_out = small_sum(comparison.sections, shown_from)
+  if left_out != 0 {
+    remark = "sum of the discrepancies under {amount.show(minimum, 2)}"
+    table.push(["", "", "", "", amount.show_sum(left_out), remark])
+  }
+
   table.push(totals("Total", comparison.first_total, comparison.second_total))
   for column in [1, 3, 4] { amount.align_points(edit table, column) }
   names =
     "A: {printf.replace_control_chars(first.name)}\nB: {printf.replace_control_chars(second.name)}"
   padded = unicode.format_table(table, [:right, :right, :right, :right, :right])
   lines = padded.lines().map(line => line.trim_end()).join("\n")
-  "{names}\n\n{lines}\n\n{verdict(comparison)}\n"
+  "{names}\n\n{lines}\n\n{verdict(comparison)}\n{small_count_line(comparison, minimum)}"
 }
 
-fn listed_rows(section: Section, shows_all: Bool) -> List<Row> {
-  claim result.sum(row => row.difference().units)
+fn listed_rows(section: Section, shows_all: Bool, minimum: Keyed) -> List<Row> {
+  claim result.sum(row => row.difference().units) + small_units(section.rows, minimum)
     == section.second.total.units - section.first.total.units
   claim result.filter(row => row.is_discrepancy())
-    == section.rows.filter(row => row.is_discrepancy())
+    == section.rows.filter(row => row.is_discrepancy() and not is_small(row, minimum))
 
   // A total that isn't just the sum of its entries always says so.
   spec first = section.first
@@ -48,7 +63,7 @@ fn listed_rows(section: Section, shows_all: Bool) -> List<Row> {
     result.has(:rounding(first.rounding, second.rounding))
   }
 
-  section.rows.filter(row => is_listed(row, shows_all))
+  section.rows.filter(row => is_listed(row, shows_all) and not is_small(row, minimum))
 }
 
 fn is_listed(row: Row, shows_all: Bool) -> Bool {
@@ -57,6 +72,34 @@ fn is_listed(row: Row, shows_all: Bool) -> Bool {
   } else {
     shows_all or row.is_discrepancy()
   }
+}
+
+fn is_small(row: Row, minimum: Keyed) -> Bool {
+  row is not :rounding(_, _) and row.is_discrepancy() and row.difference().abs() < minimum
+}
+
+// What the small discrepancies among these rows add up to, in millionths.
+spec fn small_units(rows: [Row], minimum: Keyed) -> Int {
+  rows.sum(row => if is_small(row, minimum) { row.difference().units } else { 0 })
+}
+
+// In millionths, since it may be too large for Money when large discrepancies offset it.
+fn small_sum(sections: [Section], minimum: Keyed) -> i128 {
+  var units: i128 = 0
+  for section in sections {
+    for row in section.rows {
+      if is_small(row, minimum) { units += row.difference().units }
+    }
+  }
+
+  units
+}
+
+// Empty if no discrepancy is small.
+fn small_count_line(comparison: Comparison, minimum: Keyed) -> Text {
+  count = comparison.sections.sum(section => section.rows.count(row => is_small(row, minimum)))
+  if count == 0 { return "" }
+  "{count.with_noun("is", "are")} under {amount.show(minimum, 2)}.\n"
 }
 
 pub fn verdict(comparison: Comparison) -> Text {

@@ -3,7 +3,12 @@ import ./keys { Key }
 import ./samples { figure_in, runnable }
 import ./typing
 
-fn reported(first_keys: Str, second_keys: Str, shows_all: Bool = false) -> Text {
+fn reported(
+  first_keys: Str,
+  second_keys: Str,
+  shows_all: Bool = false,
+  minimum: Keyed = 0,
+) -> Text {
   first = tape.run(typing.read(first_keys))
   second = tape.run(typing.read(second_keys))
   print(
@@ -11,6 +16,7 @@ fn reported(first_keys: Str, second_keys: Str, shows_all: Bool = false) -> Text 
     Named { name: "a", tape: first },
     Named { name: "b", tape: second },
     shows_all,
+    minimum,
   )
     .trim_prefix("A: a\nB: b\n\n")
     .trim_suffix("\n")
@@ -118,6 +124,48 @@ test "a second + after a carry is an entry" {
 }
 
 test "empty tapes agree" { expect reported("", "T").ends_with("The tapes agree.") }
+
+test "small discrepancies that don't cancel out are summed in one row" {
+  expect reported("12.34+ 45+ 19.95+ 7+", "12.35+ 54+ 19.99+ 6.95+", minimum: 0.05) == """
+     Line   A     Line   B     B - A
+        2  45.00     2  54.00     +9.00  swapped digits
+        4   7.00     4   6.95     -0.05  different amounts
+                                  +0.05  sum of the discrepancies under 0.05
+    Total  84.29        93.29     +9.00
+
+    4 discrepancies, for a difference of +9.00.
+    2 are under 0.05.
+    """
+}
+
+test "one row sums the small discrepancies of all the piles" {
+  expect reported("10+ T 45+ 0.02+ T", "9.99+ T 54+ T", minimum: 0.05) == """
+      Line   A     Line   B     B - A
+         3  45.00     3  54.00     +9.00  swapped digits
+    Pile 2  45.02        54.00     +8.98
+                                   -0.03  sum of the discrepancies under 0.05
+     Total  55.02        63.99     +8.97
+
+    3 discrepancies, for a difference of +8.97.
+    2 are under 0.05.
+    """
+}
+
+test "a small receipt in the wrong pile cancels out, and has no row" {
+  expect reported("1+ 0.03+ T 2+ T", "1+ T 2+ 0.03+ T", minimum: 0.05) == """
+     Line  A     Line  B     B - A
+    Total  3.03        3.03      0.00
+
+    2 discrepancies, for a difference of 0.00.
+    2 are under 0.05.
+    """
+}
+
+test "small discrepancies may add up to more than the machine holds" {
+  printed = reported("", "999999999998+ 999999999999- ".repeat(20), minimum: 999_999_999_999)
+  expect printed.contains(" +19,999,999,999,960.00  sum of the discrepancies under")
+  expect printed.ends_with("for a difference of -20.00.\n20 are under 999,999,999,999.00.")
+}
 
 type Blunder = omit | double | swap | slide | sign
 type Order = same | reversed | shuffled
