@@ -329,3 +329,81 @@ test "the printed B - A column adds up to the printed difference" (
     expect second_entries.sorted_by(((line, _)) => line) == entries_on(second)
   }
 }
+
+// Reads a printed figure in millionths, however large it is.
+fn units_in(cell: Str) -> i128 {
+  digits = cell.replace(",", "").trim_prefix("+")
+  (whole, fraction) = digits.cut('.')
+  i128.parse(whole + (fraction else "").pad_end(6, '0'))
+}
+
+// The table's rows, each with its words, which include its cause and its notes.
+fn worded_rows(printed: Str) -> List<(PrintedRow, Text)> {
+  rows = printed_rows(printed)
+  lines = printed.lines()
+  List.filled_by(rows.size, at => (rows[at], lines[4 + at].words().list().join(" ")))
+}
+
+// The model crosses rows out of the report that's printed with no minimum.
+test "a minimum takes just the small rows out of a report, which still adds up" (
+  piles: List<List<(Key, KeyedOn)>>,
+  drawn: Keyed,
+  spot: u8,
+) {
+  first = tape_of(piles, :first)
+  second = tape_of(piles, :second)
+  found = comparison.compare(first, second, each(false, true)) catch _ { return }
+  shows_all = each(false, true)
+  (a, b) = (Named { name: "a", tape: first }, Named { name: "b", tape: second })
+  full = print(found, a, b, shows_all)
+  rows = worded_rows(full)
+
+  // Try the size of one of the rows, and just over it, too.
+  size = units_in(rows[spot % rows.size].0.difference).abs()
+  minimum = Keyed.of(Money.units(Int(size) + each(0, 1))) else drawn
+  for least in [minimum, drawn] {
+    var expected = List<Text>(), in_pile = 0, count = 0, left_out: i128 = 0
+    for (row, words) in rows[..rows.size - 1] {
+      is_under = not row.difference.is_empty() and units_in(row.difference).abs() < least.units
+      if row.label.starts_with("Pile") {
+        if replace(edit in_pile, 0) > 0 { expected.push(words) }
+        continue
+      }
+
+      if is_under and not words.contains("rounding of the total") {
+        count += 1
+        if not shows_all {
+          left_out += units_in(row.difference)
+          continue
+        }
+      }
+
+      expected.push(words)
+      in_pile += 1
+    }
+
+    shown = amount.show(least, 2)
+    if left_out != 0 {
+      expected.push("{amount.show_sum(left_out)} sum of the discrepancies under {shown}")
+    }
+
+    expected.push(rows[rows.size - 1].1)
+    last_line = match count {
+      0 => ""
+      1 => "1 is under {shown}.\n"
+      else => "{count} are under {shown}.\n"
+    }
+
+    printed = print(found, a, b, shows_all, least)
+    expect printed.ends_with("\n\n{full.lines()[full.lines().size - 1]}\n{last_line}")
+    kept = worded_rows(printed.trim_suffix(last_line))
+    expect kept.map(((_, words)) => words) == expected
+
+    var column: i128 = 0
+    for (row, _) in kept[..kept.size - 1] {
+      if not row.label.starts_with("Pile") { column += units_in(row.difference) }
+    }
+
+    expect column == (found.second_total - found.first_total).units
+  }
+}
