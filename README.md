@@ -79,6 +79,28 @@ The receipts in a pile may be in any order. Tapes with the same number of piles 
 pile, unless you give `--whole`. `--all` shows the entries that agree too. A cause is a likely one,
 and only the receipts can say which tape is right.
 
+`--min AMOUNT` leaves out the small change: each discrepancy whose B - A, without its sign, is less than
+AMOUNT. Write it as you'd key it, with no sign. A rounding row is never left out. Unless the small ones
+cancel out, one row gives their sum, so that the B - A column still adds up to the `Total` row.
+
+```
+$ tape add third 12.35+ 54+ 8.20+ 19.97+ 7.50+ 61.07+ T > /dev/null
+$ tape compare first third --min 0.05
+A: first
+B: third
+
+ Line    A     Line    B     B - A
+    2   45.00     2   54.00     +9.00  swapped digits # taxi
+                                +0.03  sum of the discrepancies under 0.05
+Total  154.06        163.09     +9.03
+
+3 discrepancies, for a difference of +9.03.
+2 are under 0.05.
+```
+
+The `Pile` and `Total` rows, the count and the exit code still include the small ones. With `--all`
+they're listed too, and `--min` just counts them. `settle` has no `--min`, and its `all` picks them.
+
 To carry a page's total forward, key `T +`, as in `12.34+ 45+ T + 8.20+ T`. For `compare`, that's one
 pile of three receipts, with a total of 65.54. The carry is in no row, and the pile runs on to the
 first total that isn't carried. Any rounding of the carried totals is part of the pile's.

@@ -2,7 +2,7 @@
 import cli
 import io
 import system
-import ./amount
+import ./amount { Keyed }
 import ./comparison { Comparison }
 import ./correction { Correction }
 import ./keys { Stroke }
@@ -23,14 +23,16 @@ type Command =
   | correct(file: cli.File, line: Int, keys: List<Text>)  // key a line again, and rerun the rest
   // put keys above a line, and rerun the rest
   | insert(file: cli.File, line: Int, keys: List<Text>)
-  | remove(file: cli.File, line: Int)                  // take a line out, and rerun the rest
-  | compare(a: cli.File, b: cli.File, CompareOptions)  // find why two tapes disagree
+  | remove(file: cli.File, line: Int)  // take a line out, and rerun the rest
+  // find why two tapes disagree. --min AMOUNT leaves out the small change
+  | compare(a: cli.File, b: cli.File, CompareOptions)
   // make B follow A in the discrepancies that you pick, by their lines (A5 B4) or with all
   | settle(a: cli.File, b: cli.File, picks: List<Text>, SettleOptions)
 
 data CompareOptions {
-  all: Bool,    // show the entries that agree too
-  whole: Bool,  // don't go pile by pile
+  all: Bool,          // show the entries that agree too
+  whole: Bool,        // don't go pile by pile
+  min: cli.AnyText?,  // leave out the discrepancies under AMOUNT
 }
 
 data SettleOptions {
@@ -38,7 +40,7 @@ data SettleOptions {
 }
 
 Command is cli.Cli
-CompareOptions is cli.Cli
+CompareOptions is cli.Cli { min as "--min AMOUNT" }
 SettleOptions is cli.Cli
 
 data Outcome { printed: Text, exit_code: u8 = 0 }
@@ -145,7 +147,12 @@ fn compare_tapes(first: Tape, second: Tape, as_one_pile: Bool) -> Comparison {
   }
 }
 
+fn read_minimum(typed: Str) -> Keyed {
+  amount.read(typed) catch e { fail Refusal { message: "--min \"{typed}\" {e.message}" } }
+}
+
 fn compare(first_file: cli.File, second_file: cli.File, options: CompareOptions) -> Outcome {
+  minimum: Keyed = if options.min is some(typed) { read_minimum(typed.text()) } else { 0 }
   first = load(first_file)
   second = load(second_file)
   found = compare_tapes(first, second, options.whole)
@@ -155,6 +162,7 @@ fn compare(first_file: cli.File, second_file: cli.File, options: CompareOptions)
       Named { name: first_file.text(), tape: first },
       Named { name: second_file.text(), tape: second },
       options.all,
+      minimum,
     ),
     exit_code: if found.discrepancy_count() == 0 { 0 } else { 1 },
   }

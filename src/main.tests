@@ -359,6 +359,146 @@ test "piles that were added in another order agree as a whole" with scenarios {
   })
 }
 
+const week = "12.34+\n3+\n45+ # taxi\n8.20+\n19.95+\n7.50+\n61.07+ # inn\nT\n"
+const week_again = "12.35+\n3+\n54+\n8.20+\n19.94+\n7.50+\nT\n"
+
+fn compared(first: Str, second: Str, options: Str, exit_code: u8) -> Text {
+  write_file("a", first)
+  write_file("b", second)
+  outcome = run_command("compare a b {options}")
+  expect outcome.exit_code == exit_code and outcome.stderr.is_empty()
+  report = outcome.stdout.strip_prefix("A: a\nB: b\n\n") else panic("the names come first")
+  report.strip_suffix("\n") else panic("the last line is ended")
+}
+
+test "--min leaves out what's under it, and not what equals it" with scenarios {
+  with_tool(() => {
+    expect compared(week, week_again, "--min 0.05", exit_code: 1) == """
+       Line    A     Line    B     B - A
+          3   45.00     3   54.00     +9.00  swapped digits # taxi
+          7   61.07                  -61.07  omitted from B # inn
+      Total  157.06        104.99    -52.07
+
+      4 discrepancies, for a difference of -52.07.
+      2 are under 0.05.
+      """
+    expect compared(week, week_again, "--min .01", exit_code: 1) == """
+       Line    A     Line    B     B - A
+          1   12.34     1   12.35     +0.01  different amounts
+          3   45.00     3   54.00     +9.00  swapped digits # taxi
+          5   19.95     5   19.94     -0.01  different amounts
+          7   61.07                  -61.07  omitted from B # inn
+      Total  157.06        104.99    -52.07
+
+      4 discrepancies, for a difference of -52.07.
+      """
+  })
+}
+
+test "with --all, --min only counts" with scenarios {
+  with_tool(() => {
+    expect compared(week, week_again, "--all --min 1000", exit_code: 1) == """
+       Line    A     Line    B     B - A
+          1   12.34     1   12.35     +0.01  different amounts
+          2    3.00     2    3.00
+          3   45.00     3   54.00     +9.00  swapped digits # taxi
+          4    8.20     4    8.20
+          5   19.95     5   19.94     -0.01  different amounts
+          6    7.50     6    7.50
+          7   61.07                  -61.07  omitted from B # inn
+      Total  157.06        104.99    -52.07
+
+      4 discrepancies, for a difference of -52.07.
+      4 are under 1,000.00.
+      """
+  })
+}
+
+test "under --min, the columns and the piles follow the rows that are left" with scenarios {
+  with_tool(() => {
+    expect compared(
+      "500.125+\n20+\n9.875+\nT\n",
+      "500.25+\n20+\n9.75+\nT\n",
+      "--min 1",
+      exit_code: 1,
+    ) == """
+       Line    A     Line    B     B - A
+      Total  530.00        530.00      0.00
+
+      2 discrepancies, for a difference of 0.00.
+      2 are under 1.00.
+      """
+    expect compared(
+      "10+\n4+\n0.03+\nT\n7+\n19.95+\nT\n",
+      "10.03+\n4+\nT\n7+\n199.50+\nT\n",
+      "--min 0.10",
+      exit_code: 1,
+    ) == """
+        Line   A     Line    B     B - A
+           6  19.95     5  199.50   +179.55  decimal point slipped 1 place
+      Pile 2  26.95        206.50   +179.55
+       Total  40.98        220.53   +179.55
+
+      3 discrepancies, for a difference of +179.55.
+      2 are under 0.10.
+      """
+  })
+}
+
+test "a rounding row is never small" with scenarios {
+  with_tool(() => {
+    expect compared("1.005+\n2+\nT\n", "CUT\n1.005+\n2+\n0+\nT\n", "--min 0.05", exit_code: 1)
+      == """
+         Line   A      Line   B      B - A
+               +0.005        -0.005     -0.01  rounding of the total
+        Total   3.01          3.00      -0.01
+
+        2 discrepancies, for a difference of -0.01.
+        1 is under 0.05.
+        """
+  })
+}
+
+test "--min goes with --whole" with scenarios {
+  with_tool(() => {
+    expect compared("1+\n2+\nT\n3+\nT\n", "1+\nT\n2+\n3+\nT\n", "--min 5 --whole", exit_code: 0)
+      == """
+         Line  A     Line  B     B - A
+        Total  6.00        6.00      0.00
+
+        The tapes agree.
+        """
+  })
+}
+
+test "--min changes no exit code, and 0 changes nothing" with scenarios {
+  with_tool(() => {
+    expect compared("1+", "1.01+ 0+", "--min 0", exit_code: 1)
+      == compared("1+", "1.01+ 0+", "", exit_code: 1)
+    expect compared("1+", "1.01+", "--min=1,000.005", exit_code: 1)
+      .ends_with("\n1 discrepancy, for a difference of +0.01.\n1 is under 1,000.005.")
+  })
+}
+
+test "--min takes only an amount, and quotes anything else" with scenarios {
+  with_tool(() => {
+    typed = each("0,05", "-1", "-0", "+1", "1+", "", " 1", "1e3", "5%", "-x", "--all")
+    expect run_command("compare a a --min '{typed}'")
+      == refused("--min \"{typed}\" isn't an amount")
+    expect run_command("compare a missing --min 0.0000001")
+      == refused(`--min "0.0000001" overflows: it has more than 6 digits after the point`)
+  })
+}
+
+test "settle doesn't take --min" with scenarios {
+  with_tool(() => {
+    write_file("b", "1.01+")
+    outcome = run_command("settle a b all --min 0.05")
+    expect outcome.exit_code == 2 and outcome.stderr.contains("--min")
+    expect read_file("b") == "1.01+"
+  })
+}
+
 test "settle makes B follow A in the picked discrepancies, either way round" with scenarios {
   with_tool(() => {
     first = "12.34+\n45+ # taxi\n8.20+\n19.95+\n7.50+ # stamps\n61.07+\nT\n"

@@ -391,7 +391,7 @@ test "a minimum takes just the small rows out of a report, which still adds up" 
     last_line = match count {
       0 => ""
       1 => "1 is under {shown}.\n"
-      else => "{count} are under {shown}.\n"
+      else => "{count.with_commas()} are under {shown}.\n"
     }
 
     printed = print(found, a, b, shows_all, least)

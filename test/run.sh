@@ -42,6 +42,19 @@ grep -qF 'omitted from B' out
 grep -qF '+0.005  rounding of the total' out
 grep -qF '3 discrepancies, for a difference of -180,001.47.' out
 
+# One large discrepancy among 199,999 small ones. These are 0.0077 out, so that no amount looks like
+# a slip of another receipt's.
+awk 'BEGIN { for (n = 1; n <= 200000; n++) print n (n == 7 ? ".5277+" : ".2577+"); print "T" }' > near
+code=0
+"$PROGRAM" compare first near --min 0.05 > out || code=$?
+[ "$code" = 1 ]
+[ "$(wc -l < out)" -eq 10 ]
+grep -qF '+0.2777  different amounts' out
+grep -qF '+1,539.9923  sum of the discrepancies under 0.05' out
+tail -n 1 out | grep -qxF '199,999 are under 0.05.'
+"$PROGRAM" --help | grep -qF -- '--min AMOUNT'
+"$PROGRAM" compare --help | grep -qF -- '--min AMOUNT'
+
 # A long tape that carries its total after every receipt.
 awk 'BEGIN { for (n = 1; n <= 200000; n++) print n ".25+ T +" }' | "$PROGRAM" add carried > out
 "$PROGRAM" compare first carried > out
