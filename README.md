@@ -173,8 +173,10 @@ Comparing:
 - A pile's total is its entries, once each, and what its own total and the carried ones gained or
   lost by rounding. So a carry never counts a receipt twice.
 - The discrepancies add up to exactly the difference in the totals, for each pile and for the whole.
-  So tapes with different totals always have one. Choosing the rows to print leaves out none,
-  nor the rounding of a total that differs from its entries.
+  So tapes with different totals always have one.
+- Choosing the rows to print leaves out just the discrepancies that are under the minimum it's given,
+  and never the rounding of a total that differs from its entries. The sum that's worked out for those
+  left out is exact, so with it the chosen rows add up to the difference.
 - The count of discrepancies is zero just when there are none, even if they cancel out.
 - An amount that's in both piles equally often is in no discrepancy. So a pile's amounts in another
   order show none, unless they were rounded to another total.
@@ -199,6 +201,8 @@ On generated inputs, as well as examples:
 - Reading keys and writing the file, and that a sign before an amount is refused.
 - That the printed B - A column adds up to the printed difference, that with `--all` A and B add up
   to their totals, and that each printed entry is the one on its tape.
+- That `--min` takes just the small rows out of the printed report, and none with `--all`, that it
+  prints their count and any sum, and that it changes no total and no count of discrepancies.
 - That a printed figure is exact, or says what it was rounded from.
 - That after any corrections, the file and the printed tape are what keying it right would give, and
   that a refused one leaves the file alone.
@@ -214,6 +218,7 @@ On generated inputs, as well as examples:
 On examples:
 - That a pick that names no discrepancy is refused, and that `settle` leaves B's file byte for byte if
   there's nothing to change.
+- That `--min` takes only an amount, and changes no exit code.
 - That each command passes its own files and options to the proved code.
 - The other annotations, such as "(was 55.00)", the exit codes, which unequal amounts are put side by
   side, and the causes that are named.

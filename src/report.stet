@@ -55,6 +55,11 @@ fn listed_rows(section: Section, shows_all: Bool, minimum: Keyed) -> List<Row> {
   claim result.filter(row => row.is_discrepancy())
     == section.rows.filter(row => row.is_discrepancy() and not is_small(row, minimum))
 
+  // A discrepancy of the minimum or more is never left out, so none is if that's 0.
+  claim every row in section.rows {
+    if row.is_discrepancy() and row.difference().units.abs() >= minimum.units { result.has(row) }
+  }
+
   // A total that isn't just the sum of its entries always says so.
   spec first = section.first
   spec second = section.second
@@ -75,6 +80,11 @@ fn is_listed(row: Row, shows_all: Bool) -> Bool {
 }
 
 fn is_small(row: Row, minimum: Keyed) -> Bool {
+  claim result
+    == (row is not :rounding(_, _)
+      and row.first()?.amount != row.second()?.amount
+      and -minimum.units < row.difference().units < minimum.units)
+
   row is not :rounding(_, _) and row.is_discrepancy() and row.difference().abs() < minimum
 }
 
@@ -85,6 +95,8 @@ spec fn small_units(rows: [Row], minimum: Keyed) -> Int {
 
 // In millionths, since it may be too large for Money when large discrepancies offset it.
 fn small_sum(sections: [Section], minimum: Keyed) -> i128 {
+  claim result == sections.sum(section => small_units(section.rows, minimum))
+
   var units: i128 = 0
   for section in sections {
     for row in section.rows {
