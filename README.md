@@ -146,7 +146,7 @@ work was done but couldn't be printed. If the output's reader goes away, as `hea
 
 ## What's proved
 The proofs start from keystrokes that have been read, and stop at the figures and rows that are to
-be printed. They're about runs that end without a panic.
+be printed. They're about runs that end without a panic. Reading a tape's file is only tested.
 
 Adding:
 - Every subtotal and total equals the entries above it, back to the last total, under the rounding
@@ -167,25 +167,29 @@ Correcting:
   `io.update`, and are never refused after that has succeeded.
 
 Comparing:
-- The piles that are compared hold just the tapes' + and - lines that aren't carries, with their own
-  line numbers and amounts. Each entry is in just one row. The only other row is for rounding, and
-  holds what each total differs by from its entries.
-- A pile's total is its entries, once each, and what its own total and the carried ones gained or
-  lost by rounding. So a carry never counts a receipt twice.
+- Every + and - line that isn't a carry is in just one row, with its own line number and amount. The
+  only other row is for rounding, and holds what each total differs by from its entries.
+- A pile's total is its entries, once each, plus any rounding of that total and of those carried into
+  it. So a carry never counts a receipt twice.
 - The discrepancies add up to exactly the difference in the totals, for each pile and for the whole.
   So tapes with different totals always have one.
-- Choosing the rows to print leaves out just the discrepancies that are under the minimum it's given,
-  and never the rounding of a total that differs from its entries. The sum that's worked out for those
-  left out is exact, so with it the chosen rows add up to the difference.
+- Choosing the rows for `--min` leaves out just the discrepancies under AMOUNT, and never a rounding
+  row. The chosen rows, with the sum of the small ones, still add up to the difference.
 - The count of discrepancies is zero just when there are none, even if they cancel out.
 - An amount that's in both piles equally often is in no discrepancy. So a pile's amounts in another
   order show none, unless they were rounded to another total.
 - Two tapes that run are refused only if the total of a pile, or of a whole tape, overflows.
 
+Which unequal amounts share a row is a guess, and isn't proved. So a receipt that's a cent out may be
+listed as large discrepancies, and two different receipts may be listed as one small one, which `--min`
+leaves out. `settle` acts on the same guess.
+
 Settling, when it isn't refused:
-- After `all`, B's entries are just A's amounts, each as often.
+- After `all`, B's entries are just A's amounts, each as often, though they may be in other piles.
+  That picking a line, such as `A5`, settles its discrepancy is only tested.
 - An entry that agreed with A is still on B, for the same amount.
 - An entry of B's that wasn't picked still has its keys and its note, unless it was a bare + or -.
+  If it's worked out from the lines above, as `10%+` is, its amount may change.
 - The settled tape is what keying its lines on a cleared machine prints. Only B is saved.
   That nothing changes if A and B are one file is only tested.
 
