@@ -82,3 +82,79 @@ Each was seen, and follows from a rule or a gap that README.md or NOTES.md names
 6. **Should `compare` warn of figures that it doesn't compare?** `5M+ 7M+ T` and `5M+ 70M+ T` "agree".
 7. **Should `add` refuse a name that's nearly keys?** With the name forgotten and a comma for the point,
    `tape add 12,50+ 3+ T` starts a tape called `12,50+`, with a total of 3.00.
+
+## 2027-01-06, a second review, at ce90f75
+
+### What was tried
+- Receipts with notes, piles that end in a tax, missing and reordered piles, carries, voided entries
+  and grand totals through memory, each compared and then settled.
+- About 4,000 generated pairs with omissions, double entries, swaps and slipped points planted apart,
+  in the same and the opposite order, some with few prices. Each gave the right count and causes.
+- Keys that look like options, odd line numbers and file names, closed streams, and keying at a terminal.
+- Runs that were killed or hit a file size limit, and 60 `add`s, `insert`s and `remove`s at once, some
+  through a link. No tape was damaged, and no change was lost.
+- Tapes with 100,000 repeats, notes, taxed piles or unrelated amounts. None took 2 s.
+
+### Bugs
+**1. Of two receipts for one amount, the wrong one is blamed, and `settle` removes the one that's on
+both tapes,** though their notes tell them apart.
+
+```
+tape add a 3+ 7.50+ '#stamps' 9+ T
+tape add b 3+ 7.50+ '#bus' 7.50+ '#stamps' 9+ T
+tape compare a b
+tape settle a b all
+```
+
+- Right: the discrepancy is B2, the bus fare, and settling leaves the stamps. They're on both tapes with
+  the same amount and note, and an entry that agreed stays (NOTES.md, rule 11).
+- Seen: the only row is B3, `double entry on B, with line 2 # stamps`, and the pick `B2` is refused.
+  `all` removes the stamps, keeps the bus fare, and says `The tapes agree.` Settling the other way
+  instead gives A the stamps twice, and no bus fare. The totals are right, but the receipts aren't.
+- They needn't be neighbors. With A as `7.50+ '#bus' 3+ 7.50+ '#stamps' T` and B as
+  `7.50+ '#stamps' 3+ T`, the stamps are said to be omitted or doubled, and `all` puts them on B twice.
+
+**2. A pile's tax is paired with another pile's, so a tax line that's on both tapes is "omitted", and
+settling it charges tax twice.** A is `30+ 8%+ T 45+ 8%+ T`. B is `54+ 8%+ T`, which misses the first
+pile and has a swap in the second. `tape compare a b` prints:
+
+```
+ Line   A     Line   B     B - A
+    1  30.00                 -30.00  omitted from B
+    2   2.40     2   4.32     +1.92  same keys, worked out from different figures or switches
+    4  45.00     1  54.00     +9.00  swapped digits
+    5   3.60                  -3.60  omitted from B
+```
+
+- Right: A1 and A2 are omitted, and A5 goes with B2, for +0.72. Those two have the same keys, and are
+  just below A4 and B1, which the report pairs. It gets this right if A's piles are in the other order.
+- Seen: the rows above. `tape settle a b A4 A5`, which picks just the second pile's lines, makes B
+  `45+ 8%+ 8%+ T`. Its total is 52.49, where 48.60 is right.
+- With `--whole`, no pile has to be missing: `30+ T 54+ 8%+ T` as B is paired in the same wrong way.
+
+**3. The keys `--` are dropped from the command line without a word, and the wrong total is saved.**
+It's rare. Run `tape add refunds 100+ 5- -- T`, to take off 5 three times.
+
+- Right: 85.00, or a refusal, as for `---`. The same keys give 85.00 in quotes or on standard input,
+  and `100+ 5+ ++ T` gives 115.00. Many commands take `--` for the end of their options, but here it's
+  valid keys, and neither README.md nor the help warns of it.
+- Seen: `95.00  T  total of 2 items`, with exit code 0. `run` and `correct` drop it too.
+
+### For the owner to decide
+Each was seen. They're numbered on from the first review's.
+
+8. **Should a grand total through memory count again?** `12+ T M+ 45+ T M+ MR + T` ends in 57.00, and
+   with 54 for 45 in 66.00. `compare` gives totals of 114.00 and 132.00, and a difference of +18.00.
+   Against `12+ T 45+ T`, `settle ... all` puts the 57.00 on B as a receipt.
+9. **Should a pile's first receipt be settled into the pile before it?** With A as `11+ T 25+ 37+ T` and
+   B as `11+ T 37+ T 90+ T`, `all` puts the 25 with the 11, though B has the pile that it belongs in.
+   The run then ends with `2 discrepancies`, neither of them rounding.
+10. **Should piles that were added in another order be matched?** `11+ 12+ T 25+ 37+ T` and
+    `25+ 37+ T 11+ 12+ T` show four "different amounts", with no hint to try `--whole`. Settling `A1`
+    overwrites the 25 with a second 11, and totals that were equal then differ by 14.00.
+11. **Should a replaced line keep a note that names another receipt?** With `12+ '#taxi'` on A where B
+    has `80+ '#hotel'`, `settle` writes `12.00 + # hotel`, which was on neither tape.
+12. **Should `insert` warn when it parts a total from its carry?** On `12+ 45+ T + 8+ T`, inserting `7+`
+    at line 4 adds 7 twice and drops the first page. The total goes from 65.00 to 22.00, and is marked.
+13. **Should one typo lose a whole pile that's keyed at a terminal?** With `4,50+` on line 2, `add` took
+    100 more lines in silence, and at Ctrl-D refused them all.
