@@ -5,6 +5,7 @@ import server/scenarios {
 }
 
 import shlex
+import sim
 import ./amount { Amount }
 import ./keys { Key }
 import ./samples { runnable }
@@ -679,6 +680,22 @@ test "settled both ways at once, each tape follows the other as it found it" wit
     expect [(first, first), (second, second), (second, first)].any(
       ((a, b)) => read_file("a") == a and read_file("b") == b
     )
+  })
+}
+
+test "whenever a tape is edited by hand, settling it with itself changes nothing" with scenarios {
+  with_tool(() => {
+    operation = each(1..=60)
+    (outcome, edited) = sim.pause_at_file_operation(
+      operation,
+      1m,
+      () => run_command("settle ./a a all"),
+      _ => write_file("a", receipts + "7+\n"),
+    )
+
+    if operation == 60 { expect edited is none }  // So no operation was left out.
+    expect outcome == CommandResult { stdout: "The tapes agree.\n" }
+    expect read_file("a") == receipts + if edited is none { "" } else { "7+\n" }
   })
 }
 

@@ -14,3 +14,21 @@ send_a_and() {
 echo '12.34+ 54+ 8.20+ T' > b
 send_a_and "echo '# checked' >> b" | "$PROGRAM" settle /dev/stdin b all > out
 printf '12.34 +\n45.00 +\n8.20 +\nT\n# checked\n' | diff - b
+
+# However A arrives and whatever is done to B meanwhile, B ends up with just A's amounts.
+by_pipe() { send_a_and "$1" | "$PROGRAM" settle /dev/stdin b all; }
+by_redirect() { eval "$1" && "$PROGRAM" settle /dev/stdin b all < a; }
+by_named_pipe() {
+  send_a_and "$1" > named &
+  "$PROGRAM" settle named b all
+  wait
+}
+
+mkfifo named
+for arrival in by_redirect by_pipe by_named_pipe; do
+  for edit in : 'echo 7+ >> b' 'echo 9+ T > new && mv new b' ': > b' 'cp a b' 'touch b'; do
+    echo '12.34+ 54+ 8.20+ T' > b
+    "$arrival" "$edit" > out
+    "$PROGRAM" compare a b > out || { echo "$arrival, with $edit:"; cat out; exit 1; }
+  done
+done
