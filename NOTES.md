@@ -20,8 +20,8 @@
 7. Carrying a total forward never counts a receipt twice.
 8. A refused `add` leaves no file behind.
 9. A correction that gives only notes changes no figure on my tape.
-10. After settling `all`, B has just A's amounts, each as often, so only rounding can still separate
-    the totals.
+10. After settling `all`, B has just A's amounts, each as often, however A arrives. So only rounding can
+    still separate the totals.
 11. Settling never changes A, nor the amount of an entry that agreed, nor a plain amount that I didn't
     pick.
 12. B is settled whole or not at all, and is then just what I'd have got by keying it that way.
@@ -100,3 +100,5 @@
 - `settle` takes its turn at B and only reads A. So two tapes that are settled both ways at once may
   each follow the other as it was. Each tape is whole, but a discrepancy that both runs picked changes
   sides, and their closing sentences miss it.
+- If B is changed while `settle` runs, the changed B is settled, and the picks name its lines. If A is
+  a pipe, it's read once, to its end, before `settle` takes its turn at B.

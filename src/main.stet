@@ -79,6 +79,7 @@ fn load(file: cli.File) -> Tape { run(file.text(), parse(file.text(), io.read(fi
 data Rerun { strokes: List<Stroke>?, printed: Text }
 
 // Saves the keystrokes that `change` makes of the file's contents, and returns what to print.
+// `change` is called again if the file is edited by hand meanwhile.
 fn save(file: cli.File, change: readonly fn([u8]?) -> Rerun fails Refusal | io.Error) -> Text {
   var printed = "", is_saving = false
   io.update(file.path(), contents => {
@@ -154,7 +155,10 @@ fn read_minimum(typed: Str) -> Keyed {
 fn compare(first_file: cli.File, second_file: cli.File, options: CompareOptions) -> Outcome {
   minimum: Keyed = if options.min is some(typed) { read_minimum(typed.text()) } else { 0 }
   first = load(first_file)
-  second = load(second_file)
+
+  // A pipe that's named twice can only be read once.
+  is_one_file = io.is_same_file(first_file.path(), second_file.path())
+  second = if is_one_file { copy first } else { load(second_file) }
   found = compare_tapes(first, second, options.whole)
   Outcome {
     printed: report.print(
@@ -173,9 +177,12 @@ fn settle(first_file: cli.File, file: cli.File, words: [Text], options: SettleOp
     fail Refusal { message: "no picks were given. Name lines such as A5 or B4, or say all" }
   }
 
+  // A pipe can only be read once, and a save may start again.
+  is_file = io.stat(first_file.path())?.kind == :file
+  piped: Tape? = if is_file { none } else { load(first_file) }
   save(file, contents => {
-    // A is read during B's turn, so that if they're one file, another run can't make them differ.
-    first = load(first_file)
+    // A file is read during B's turn, so that if it is B, another run can't make them differ.
+    first = piped else load(first_file)
     saved = contents else fail io.error(file.path(), :missing)
     second = run(file.text(), parse(file.text(), saved))
     found = compare_tapes(first, second, options.whole)

@@ -32,3 +32,6 @@ for arrival in by_redirect by_pipe by_named_pipe; do
     "$PROGRAM" compare a b > out || { echo "$arrival, with $edit:"; cat out; exit 1; }
   done
 done
+
+# One pipe that's named as both tapes is one tape.
+cat a | "$PROGRAM" compare /dev/stdin /dev/stdin | grep -qxF 'The tapes agree.'
