@@ -76,6 +76,17 @@ test "a refused addition leaves the file alone" with scenarios {
   })
 }
 
+const two_dashes = `"--" can't stand alone among keys. To press - twice, write - -`
+
+test "-- among the keys is refused, and nothing is saved" with scenarios {
+  with_tool(() => {
+    expect run_command("add refunds 100+ 5- -- T") == refused(two_dashes)
+    expect file_names() == ["a"]
+    expect run_command("add refunds {each("100+ 5- - - T", "'100+ 5- -- T'")}").stdout
+      .ends_with("85.00  T  total of 4 items\n")
+  })
+}
+
 const name_is_missing = "the file name seems to be missing. To start a tape whose name reads as keys or a note, put ./ before the name"
 
 test "with the file name forgotten, add starts no tape" with scenarios {
