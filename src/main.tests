@@ -4,6 +4,7 @@ import server/scenarios {
   run_command, start_command, write_file,
 }
 
+import random
 import shlex
 import sim
 import ./amount { Amount }
@@ -84,6 +85,41 @@ test "-- among the keys is refused, and nothing is saved" with scenarios {
     expect file_names() == ["a"]
     expect run_command("add refunds {each("100+ 5- - - T", "'100+ 5- -- T'")}").stdout
       .ends_with("85.00  T  total of 4 items\n")
+  })
+}
+
+// Most of these are keys that could be taken for options.
+const dashed_words: List<Text> = [
+  "5", "5-", "T", "-", "--", "---", "- -", "5--", "-T", "--T", "-half", "-+", "-#taxi", "#--", "",
+]
+
+test "every key on the command line is run, or the command is refused" (seed: u64) with scenarios {
+  var rng = random.new(seed)
+  commands = [
+    "run", "add a", "add -- a", "correct a 2", "correct a -- 2", "insert a 2", "insert -- a 2",
+  ]
+
+  with_tool(() => {
+    for command in commands {
+      var words: List<Text> = ["7+"]
+      for _ in 0..rng.below(3) {
+        words.insert(rng.below(words.size + 1), dashed_words[rng.below(dashed_words.size)])
+      }
+
+      write_file("a", receipts)
+      outcome = run_command("{command} {shlex.join(words)}")
+      saved = read_file("a")
+      if outcome.exit_code == 2 and words.any(word => word.starts_with("-")) {
+        expect saved == receipts
+        continue
+      }
+
+      write_file("a", receipts)
+      typed = words.map(word => if word.has('#') { "{word}\n" } else { word }).join(" ")
+      right = run_command(command, input: typed)
+      expect (outcome.exit_code, outcome.stdout) == (right.exit_code, right.stdout)
+      expect saved == read_file("a")
+    }
   })
 }
 
