@@ -27,6 +27,7 @@
 12. B is settled whole or not at all, and is then just what I'd have got by keying it that way.
 13. `compare --min AMOUNT` never leaves out a discrepancy of AMOUNT or more.
 14. `--min` changes no total, no count of discrepancies and no exit code.
+15. Every key that I give is run, or the command is refused.
 
 ## Other rules
 - The machine holds 12 digits before the point and 6 after.
@@ -38,6 +39,8 @@
 - `D0` to `D6` need a space before an amount, so `D05+` is refused.
 - Commas in an amount have to mark thousands, so `12,50` is refused. Keys may be in either case.
 - A line, and so a note, ends at LF, CR, CR LF or any other of Unicode's line ends.
+- `--` also ends the options between FILE and LINE, where no keys go. `run` has no file name, so it
+  refuses any `--`.
 - A line has one operation. A longer calculation goes on from the figure above: `2x3= x4+`.
 - `8%+` is a percentage of the unrounded sum, with any earlier percentage in it. It's refused if the
   pile has no entries yet.

@@ -47,6 +47,9 @@ keystroke to a line, and you may edit it.
 name has probably been forgotten. To start one, put `./` before the name. Once it exists, it opens
 by either name.
 
+An argument that's just `--` is refused where keys go. To press `-` twice, write `- -`. Before a file
+name, `--` ends the options, as in `tape add -- -march 1+`.
+
 ## Comparing and correcting
 ```
 $ echo '12.34+ 54+ 8.20+ 8.20+ 199.50+ 61.07+ T' | tape add second > /dev/null

@@ -50,6 +50,20 @@ data Refusal { message: Text }
 // A tape is only written by io.update, which takes turns with other runs, and saves all or nothing.
 claim never uses files except [files.read, io.update]
 
+// `--` reads as two keys, but cli drops it as the end of the options. So this looks at the
+// arguments that `command` was read from.
+fn has_dashes_among_keys(command: Command, arguments: [Text]) -> Bool {
+  leading = match command {
+    :run(_) => 1
+    :add(_, _) => 2
+    :correct(_, _, _) | :insert(_, _, _) => 3
+    :show(_) | :remove(_, _) | :compare(_, _, _) | :settle(_, _, _, _) => return false
+  }
+
+  keys_start = if arguments[..leading].has("--") { leading + 1 } else { leading }
+  arguments[keys_start..].has("--")
+}
+
 // Reads standard input if the command line has no keys.
 fn read_keys(words: [Text]) -> List<Stroke> {
   if words.is_empty() { return parse("standard input", io.read_stdin()) }
@@ -251,6 +265,10 @@ fn perform(command: Command) -> Outcome {
 
 fn main() -> u8 {
   command = cli.read<Command>("tape") catch e { return cli.report(e) }
+  if has_dashes_among_keys(command, Env.args().map(argument => "{argument}")) {
+    return io.report(2, `tape: "--" can't stand alone among keys. To press - twice, write - -`)
+  }
+
   outcome = perform(command) catch e {
     return match e {
       Refusal(refusal) => io.report(2, "tape: {system.unquoted_line(refusal.message)}")

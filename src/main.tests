@@ -88,6 +88,20 @@ test "-- among the keys is refused, and nothing is saved" with scenarios {
   })
 }
 
+test "-- is refused wherever keys go, and ends the options before that" with scenarios {
+  with_tool(() => {
+    command = each("run", "add a", "add -- a", "correct a 2", "correct a -- 2", "insert -- a 2")
+    for keys in ["--", "-- 1+", "1+ --", "1+ -- -- T"] {
+      expect run_command("{command} {keys}", input: "2+") == refused(two_dashes)
+    }
+
+    expect read_file("a") == receipts
+    expect run_command("{command} 1+").exit_code == 0
+    expect run_command("add -- -x 1+").exit_code == 0 and read_file("-x") == "1.00 +\n"
+    expect run_command("settle a -- -x all").exit_code == 0
+  })
+}
+
 // Most of these are keys that could be taken for options.
 const dashed_words: List<Text> = [
   "5", "5-", "T", "-", "--", "---", "- -", "5--", "-T", "--T", "-half", "-+", "-#taxi", "#--", "",
