@@ -619,6 +619,25 @@ test "settling reruns a percentage that comes right" with scenarios {
   })
 }
 
+test "of two receipts for one amount, settling spares the one on both tapes" with scenarios {
+  with_tool(() => {
+    expect settled("3+ 7.50+ # stamps\n9+ T", "3+ 7.50+ # bus\n7.50+ # stamps\n9+ T", "B2") == """
+      Line 2 was: 7.50 + # bus
+      2   7.50  +  # stamps
+      3   9.00  +
+      4  19.50  T  total of 3 items (was 27.00)
+      The tapes agree.
+      """
+    expect settled("7.50+ # bus\n3+ 7.50+ # stamps\nT", "7.50+ # stamps\n3+ T", "all") == """
+      1   7.50  +  (from A1) # bus
+      2   7.50  +  # stamps
+      3   3.00  +
+      4  18.00  T  total of 3 items (was 10.50)
+      The tapes agree.
+      """
+  })
+}
+
 test "settling rewrites a + that would become a carry" with scenarios {
   with_tool(() => {
     expect settled("5+ T 7+ T", "5+ T 5+ + # bus\n7+ T", "B3") == """
