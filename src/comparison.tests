@@ -151,3 +151,57 @@ test "wherever totals are carried, each receipt counts once" (
   expect found.first_total == receipts.sum(pile => pile.sum())
   expect found.discrepancy_count() == 0
 }
+
+table Note | text: Str {
+  blank    | ""
+  bus      | "bus"
+  stamps   | "stamps"
+  capitals | "Bus"
+}
+
+data Noted { receipt: Receipt, note: Note }
+
+// The lines that each discrepancy names on the two tapes, with 0 for none.
+fn blamed_lines(first: [Noted], second: [Noted]) -> List<(Int, Int)> {
+  found = compare_typed(typed_with_notes(first), typed_with_notes(second))
+  found.sections.flat_map(section => section.rows).filter_map(row => match row {
+    :pair(entry, partner) if row.is_discrepancy() => (entry.line, partner.line)
+    :only_first(entry) => (entry.line, 0)
+    :only_second(entry) => (0, entry.line)
+    else => none
+  })
+}
+
+fn typed_with_notes(pile: [Noted]) -> Text {
+  pile.map(noted => "{noted.receipt.keys} #{noted.note.text}\n").join("")
+}
+
+test "just the surplus of a receipt with a note can be blamed" (
+  first: List<Noted>,
+  second: List<Noted>,
+) {
+  blamed = blamed_lines(first, second)
+  for noted in first.filter(each => each.note is not :blank) {
+    surplus = first.count(each => each == noted) - second.count(each => each == noted)
+    expect blamed.count(((line, _)) => first.get(line - 1) == noted) <= max(surplus, 0)
+    expect blamed.count(((_, line)) => second.get(line - 1) == noted) <= max(-surplus, 0)
+  }
+}
+
+test "one slip is one discrepancy, whatever the notes are" (notes: List<Note>, spot: u8) {
+  first = (notes + [:bus]).map(note => Noted { receipt: :plain, note })
+  var second = copy first
+  second[spot % first.size].receipt = :swapped
+  if each(false, true) { second[spot % first.size].note = :blank }
+  if each(false, true) { second.reverse() }
+  expect blamed_lines(first, second).size == 1
+}
+
+test "notes that the tapes don't share change no pairing" (
+  first: List<Receipt>,
+  second: List<Noted>,
+) {
+  bare = first.map(receipt => Noted { receipt, note: :blank })
+  expect blamed_lines(bare, second)
+    == blamed_lines(bare, second.map(noted => Noted { ..noted, note: :blank }))
+}
