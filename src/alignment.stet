@@ -1,9 +1,9 @@
 // Decides which entries of two piles stand for the same receipt. This is guesswork, so nothing that
 // has to add up depends on it.
-import diff
 import ./amount { Amount }
+import ./lineup { Lineup, counts }
 import ./piles { Entry }
-import ./slips
+import ./slips { miskeyed }
 
 // Returns each first entry's partner in `second`, if it has one.
 pub fn partners(first: [Entry], second: [Entry]) -> List<Size?> {
@@ -17,7 +17,9 @@ pub fn partners(first: [Entry], second: [Entry]) -> List<Size?> {
 
   first_amounts = first.map(entry => entry.amount)
   second_amounts = second.map(entry => entry.amount)
-  gaps = matching.pair_in_order(first_amounts, second_amounts)
+  lined_up = lineup.best(first_amounts, second_amounts)
+  gaps = lined_up.gaps(first.size, second.size)
+  matching.pair_in_order(lined_up, first_amounts, second_amounts)
 
   // Equal amounts come before any guess, so that a shuffled pile shows no discrepancy.
   matching.pair_equal(first_amounts, second_amounts)
@@ -117,68 +119,14 @@ spec fn Matching.pairs_agree(self, first: [Amount], second: [Amount]) -> Bool {
   }
 }
 
-// The entries that line up in order cut both piles into gaps, and each belongs to the gap that it
-// ends. This has the number of each entry's gap.
-data Gaps { first: List<Int>, second: List<Int> }
-
-// A pile that's turned over as it's added is in reverse order the second time, so this tries both.
-fn Matching.pair_in_order(edit self, first: [Amount], second: [Amount]) -> Gaps {
+fn Matching.pair_in_order(edit self, lined_up: Lineup, first: [Amount], second: [Amount]) {
   proved require @partners.size == first.size and @takers.size == second.size
   proved require @pairs_agree(first, second)
   claim @extends(old self) and @pairs_agree(first, second)
 
-  meant = meant_amounts(first, second)
-  first_meant = first.map(value => meant.get(value) else value)
-  second_meant = second.map(value => meant.get(value) else value)
-  forward = diff.items(first_meant, second_meant)
-  backward = diff.items(first_meant, second_meant.reversed())
-  is_reversed = closeness(backward, first, second.reversed()) > closeness(forward, first, second)
-  var gaps = Gaps { first: List.filled(first.size, 0), second: List.filled(second.size, 0) }
-  var gap = 0
-  for change in if is_reversed { backward } else { forward } {
-    match change {
-      :same(at, other) => {
-        partner = if is_reversed { second.size - 1 - other } else { other }
-        if first[at] == second[partner] { @pair(at, partner) }
-        gaps.first[at] = gap
-        gaps.second[other] = gap
-        gap += 1
-      }
-      :removed(at) => gaps.first[at] = gap
-      :added(other) => gaps.second[other] = gap
-    }
+  for (at, other) in lined_up.anchors {
+    if first[at] == second[other] { @pair(at, other) }
   }
-
-  if is_reversed { gaps.second.reverse() }
-  gaps
-}
-
-// Maps an amount that the second pile has too often to one that the first has too often, where one
-// slip could explain both. Lining up the piles as if those were equal keeps a slip in its place.
-// Otherwise `45+ 45+` and `54+ 45+` could be lined up by the first 45, with the second left over.
-fn meant_amounts(first: [Amount], second: [Amount]) -> Map<Amount, Amount> {
-  first_counts = counts(first)
-  second_counts = counts(second)
-  var meant = Map<Amount, Amount>()
-  for value, count in first_counts {
-    if count <= (second_counts.get(value) else 0) { continue }
-    for other in miskeyed(value) {
-      if (second_counts.get(other) else 0) <= (first_counts.get(other) else 0) { continue }
-
-      // Without a twin in the other pile, neither can be lined up in the wrong place.
-      if second_counts.has(value) or first_counts.has(other) { meant[other] = value }
-    }
-  }
-
-  meant
-}
-
-// How many entries line up, and how many of those are equal.
-fn closeness(changes: [diff.ItemChange], first: [Amount], second: [Amount]) -> (Int, Int) {
-  (
-    changes.count(change => change is :same(_, _)),
-    changes.count(change => change is :same(at, other) and first[at] == second[other]),
-  )
 }
 
 // Pairs each free first entry with the earliest free second entry for the same amount. Unlike the
@@ -263,8 +211,6 @@ fn Matching.pair(edit self, at: Size, other: Size) {
   @takers[other] = at
 }
 
-fn miskeyed(value: Amount) -> List<Amount> { slips.miskeyings(value).map(((_, other)) => other) }
-
 // Whether each amount equals its neighbor and is in the other pile too.
 fn doubled(amounts: [Amount], others: [Amount]) -> List<Bool> {
   known = Set.of(others)
@@ -272,10 +218,4 @@ fn doubled(amounts: [Amount], others: [Amount]) -> List<Bool> {
     (amounts.get(at - 1) == amounts[at] or amounts.get(at + 1) == amounts[at])
       and known.has(amounts[at])
   })
-}
-
-fn counts<T: Key + Copy>(items: [T]) -> Map<T, Int> {
-  var found = Map<T, Int>()
-  for item in items { found.increment(item) }
-  found
 }

@@ -19,6 +19,8 @@ pub fn miskeyings(value: Amount) -> List<(Slip, Amount)> {
   found
 }
 
+pub fn miskeyed(value: Amount) -> List<Amount> { miskeyings(value).map(((_, other)) => other) }
+
 fn add_slipped_points(edit found: List<(Slip, Amount)>, value: Amount) {
   var factor = 1
   for places in 1..18 {
