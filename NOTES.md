@@ -28,6 +28,8 @@
 13. `compare --min AMOUNT` never leaves out a discrepancy of AMOUNT or more.
 14. `--min` changes no total, no count of discrepancies and no exit code.
 15. Every key that I give is run, or the command is refused.
+16. A receipt that's in both piles equally often, with the same amount and the same written note, is in
+    no discrepancy.
 
 ## Other rules
 - The machine holds 12 digits before the point and 6 after.

@@ -112,6 +112,13 @@ A carry is only a `+` with no amount, when the last figure printed above it is a
 and MC may come between. A total that's brought forward any other way is an entry, and so counts
 again: a second `+`, `S +`, `T -`, `MR +`, a calculation on the total, or keying it again by hand.
 
+### Which entries are paired
+Each step pairs only what the steps above it have left, and `--min` has no effect on any.
+
+1. **Equal amounts with the same note,** wherever they are in the pile. The note has to be on the
+   entry's own line, and just the same, so `#bus` isn't `#Bus`. It never pairs unequal amounts.
+2. **Other equal amounts,** by their order. A differing note alone is no discrepancy.
+
 ## Settling
 `tape settle A B PICKS...` makes B follow A in the discrepancies that you pick, in one save. Pick one by
 either of its lines in the report, as in `A5` or `b4`, or say `all` for every one but rounding. Give

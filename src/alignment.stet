@@ -17,12 +17,20 @@ pub fn partners(first: [Entry], second: [Entry]) -> List<Size?> {
 
   first_amounts = first.map(entry => entry.amount)
   second_amounts = second.map(entry => entry.amount)
-  lined_up = lineup.best(first_amounts, second_amounts)
+  lined_up = lineup.best(first, second)
   gaps = lined_up.gaps(first.size, second.size)
-  matching.pair_in_order(lined_up, first_amounts, second_amounts)
 
   // Equal amounts come before any guess, so that a shuffled pile shows no discrepancy.
-  matching.pair_equal(first_amounts, second_amounts)
+  matching.pair_equal(
+    lined_up,
+    first.map(entry => entry.noted()),
+    second.map(entry => entry.noted()),
+  )
+  matching.pair_equal(
+    lined_up,
+    first.map(entry => some(entry.amount)),
+    second.map(entry => some(entry.amount)),
+  )
 
   matching.pair_by(
     at => if first[at].key is :post(:calculated(calculation), _) { [calculation] } else { [] },
@@ -113,65 +121,81 @@ spec fn Matching.extends(self, earlier: Matching) -> Bool {
     and every at, partner in earlier.partners { partner is none or @partners[at] == partner }
 }
 
-spec fn Matching.pairs_agree(self, first: [Amount], second: [Amount]) -> Bool {
-  every at, partner in @partners {
-    if partner is some(other) { first.get(at) == second.get(other) }
+// Each pair that has been made since has one label.
+spec fn Matching.adds_equals<Label: Key + Copy>(
+  self,
+  earlier: Matching,
+  first: [Label?],
+  second: [Label?],
+) -> Bool {
+  @extends(earlier) and every at, partner in @partners {
+    if partner is some(other) and earlier.partners[at] is none {
+      first.get(at) is some(some(_)) and first.get(at) == second.get(other)
+    }
   }
 }
 
-fn Matching.pair_in_order(edit self, lined_up: Lineup, first: [Amount], second: [Amount]) {
+// Pairs free entries that have the same label: those that line up, and then each first entry with
+// the earliest second entry. Unlike the guesses of pair_by, this is proved to miss none.
+fn Matching.pair_equal<Label: Key + Copy>(
+  edit self,
+  lined_up: Lineup,
+  first: [Label?],
+  second: [Label?],
+) {
   proved require @partners.size == first.size and @takers.size == second.size
-  proved require @pairs_agree(first, second)
-  claim @extends(old self) and @pairs_agree(first, second)
-
-  for (at, other) in lined_up.anchors {
-    if first[at] == second[other] { @pair(at, other) }
-  }
-}
-
-// Pairs each free first entry with the earliest free second entry for the same amount. Unlike the
-// guesses of pair_by, this is proved to miss none.
-fn Matching.pair_equal(edit self, first: [Amount], second: [Amount]) {
-  proved require @partners.size == first.size and @takers.size == second.size
-  proved require @pairs_agree(first, second)
-  claim @extends(old self) and @pairs_agree(first, second)
+  claim @adds_equals(old self, first, second)
   claim every at, partner in @partners {
     every other, taker in @takers {
-      if partner is none and taker is none { first[at] != second[other] }
+      if partner is none and taker is none and first[at] is not none { first[at] != second[other] }
     }
   }
 
-  var free = Map<Amount, List<Size>>()
+  for (at, other) in lined_up.anchors {
+    invariant @adds_equals(old self, first, second)
+
+    if first[at] is not none and first[at] == second[other] { @pair_if_free(at, other) }
+  }
+
+  var free = Map<Label, List<Size>>()
   for other in reverse 0..second.size {
-    invariant every value, others in free {
-      every each in others { each < second.size and second[each] == value }
+    invariant every label, others in free {
+      every each in others { each < second.size and second[each] == label }
     }
 
     invariant every each in other..second.size {
-      if @takers[each] is none { free.get(second[each]) is some(others) and others.has(each) }
+      if @takers[each] is none and second[each] is some(label) {
+        free.get(label) is some(others) and others.has(each)
+      }
     }
 
-    if @takers[other] is none { free.get_or_insert(second[other], []).push(other) }
+    if @takers[other] is none and second[other] is some(label) {
+      free.get_or_insert(label, []).push(other)
+    }
   }
 
-  for at, value in first {
-    invariant @extends(old self) and @pairs_agree(first, second)
+  for at, wanted in first {
+    invariant @adds_equals(old self, first, second)
     invariant every label, others in free {
       every each in others { each < second.size and second[each] == label }
     }
 
     invariant every each in 0..second.size {
-      if @takers[each] is none { free.get(second[each]) is some(others) and others.has(each) }
+      if @takers[each] is none and second[each] is some(label) {
+        free.get(label) is some(others) and others.has(each)
+      }
     }
 
     invariant every done in 0..at {
       every each in 0..second.size {
-        if @partners[done] is none and @takers[each] is none { first[done] != second[each] }
+        if @partners[done] is none and @takers[each] is none and first[done] is not none {
+          first[done] != second[each]
+        }
       }
     }
 
     if @partners[at] is not none { continue }
-    edit others = free.get(value) else continue
+    edit others = free.get(wanted else continue) else continue
     @pair(at, others.pop() else continue)
   }
 }
@@ -202,6 +226,10 @@ fn Matching.pair_by<Label: Key + Copy>(
       break
     }
   }
+}
+
+fn Matching.pair_if_free(edit self, at: Size, other: Size) {
+  if @partners[at] is none and @takers[other] is none { @pair(at, other) }
 }
 
 fn Matching.pair(edit self, at: Size, other: Size) {

@@ -18,6 +18,14 @@ test "equal amounts are paired, in any order" {
   expect aligned("1+", "") == [0]
 }
 
+test "equal amounts with just the same note pair first, and the rest by their order" {
+  expect aligned("5+ #a\n1+ 5+ #b", "5+ #b\n1+ 5+ #a\n2+") == [3, 2, 1]
+  expect aligned("1+ 5+ #a\n2+ 5+ #a\n3+", "1+ 2+ 5+ #a\n3+") == [1, 0, 2, 3, 4]
+  expect aligned("1+ 5+ 2+", "1+ 5+ #a\n2+ 5+") == [1, 2, 3]
+  expect aligned("1+ 5+ #a\n2+", "1+ 5+ #b\n2+ 5+ #A") == [1, 2, 3]
+  expect aligned("5+ #a", "6+ #a\n5+ #b") == [2]
+}
+
 test "a slip is looked for in the same place first, and then anywhere" {
   expect aligned("45+ 1+ 2+ 450+", "1+ 2+ 4.5+") == [0, 1, 2, 3]
   expect aligned("45+ 1+ 2+", "1+ 2+ 54+") == [3, 1, 2]

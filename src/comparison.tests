@@ -161,6 +161,12 @@ table Note | text: Str {
 
 data Noted { receipt: Receipt, note: Note }
 
+fn Noted.is_like(self, other: Noted?) -> Bool {
+  other is some(known)
+    and @note == known.note
+    and receipt_amount(@receipt) == receipt_amount(known.receipt)
+}
+
 // The lines that each discrepancy names on the two tapes, with 0 for none.
 fn blamed_lines(first: [Noted], second: [Noted]) -> List<(Int, Int)> {
   found = compare_typed(typed_with_notes(first), typed_with_notes(second))
@@ -182,9 +188,9 @@ test "just the surplus of a receipt with a note can be blamed" (
 ) {
   blamed = blamed_lines(first, second)
   for noted in first.filter(each => each.note is not :blank) {
-    surplus = first.count(each => each == noted) - second.count(each => each == noted)
-    expect blamed.count(((line, _)) => first.get(line - 1) == noted) <= max(surplus, 0)
-    expect blamed.count(((_, line)) => second.get(line - 1) == noted) <= max(-surplus, 0)
+    surplus = first.count(each => noted.is_like(each)) - second.count(each => noted.is_like(each))
+    expect blamed.count(((line, _)) => noted.is_like(first.get(line - 1))) <= max(surplus, 0)
+    expect blamed.count(((_, line)) => noted.is_like(second.get(line - 1))) <= max(-surplus, 0)
   }
 }
 

@@ -1,16 +1,17 @@
 // Lays two piles side by side, in the same or the opposite order.
 import diff
 import ./amount { Amount }
+import ./piles { Entry }
 import ./slips { miskeyed }
 
 // `anchors` has the indexes of each two entries that line up, in the first pile's order.
 pub data Lineup { anchors: List<(Size, Size)>, is_reversed: Bool }
 
 // A pile that's turned over as it's added is in reverse order the second time, so this tries both.
-pub fn best(first: [Amount], second: [Amount]) -> Lineup {
-  meant = meant_amounts(first, second)
-  first_meant = first.map(value => meant.get(value) else value)
-  second_meant = second.map(value => meant.get(value) else value)
+pub fn best(first: [Entry], second: [Entry]) -> Lineup {
+  meant = meant_amounts(first.map(entry => entry.amount), second.map(entry => entry.amount))
+  first_meant = first.map(entry => meant.get(entry.amount) else entry.amount)
+  second_meant = second.map(entry => meant.get(entry.amount) else entry.amount)
   forward = by_diff(first_meant, second_meant, is_reversed: false)
   backward = by_diff(first_meant, second_meant, is_reversed: true)
   if backward.closeness(first, second) > forward.closeness(first, second) {
@@ -56,9 +57,16 @@ fn meant_amounts(first: [Amount], second: [Amount]) -> Map<Amount, Amount> {
   meant
 }
 
-// How many entries line up, and how many of those are equal.
-fn Lineup.closeness(self, first: [Amount], second: [Amount]) -> (Int, Int) {
-  (@anchors.size, @anchors.count(((at, other)) => first[at] == second[other]))
+// How many entries line up, and how many of those are equal. If whole piles line up both ways, only
+// their notes can tell the order.
+fn Lineup.closeness(self, first: [Entry], second: [Entry]) -> (Int, Int, Int) {
+  equal = @anchors.filter(((at, other)) => first[at].amount == second[other].amount)
+  is_whole = @anchors.size == first.size and @anchors.size == second.size
+  same_notes = equal.count(((at, other)) => {
+    is_whole and not first[at].note.is_empty() and first[at].note == second[other].note
+  })
+
+  (@anchors.size, equal.size, same_notes)
 }
 
 // The anchors cut both piles into gaps, and each belongs to the gap that it ends. This has the

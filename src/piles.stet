@@ -6,7 +6,14 @@ import ./rounding { is_rounded, rounded }
 import ./tape { Line, Tape, entries_since_total, last_figure, switch_after }
 
 // `amount` is negative if it was subtracted.
-pub data Entry { line: Int, key: Key, amount: Amount }
+pub data Entry { line: Int, key: Key, amount: Amount, note: Text }
+
+// Entries with the same amount and the same written note stand for the same receipt.
+pub data NotedReceipt { amount: Amount, note: Text }
+
+pub fn Entry.noted(self) -> NotedReceipt? {
+  if @note.is_empty() { none } else { NotedReceipt { amount: @amount, note: @note } }
+}
 
 // `rounding` is what the switch added to the entries, at the total and at each that was carried.
 pub type Pile {
@@ -221,7 +228,12 @@ pub fn split(tape: Tape) -> List<Pile> {
     }
 
     if key is :post(_, posting) and posting.register is :sum {
-      entries.push(Entry { line: at + 1, key, amount: figure * posting.sign })
+      entries.push(Entry {
+        line: at + 1,
+        key,
+        amount: figure * posting.sign,
+        note: line.stroke.note,
+      })
     } else if key is :total {
       prove (figure.units - entries_since_total(above)).abs() < 1_000_000
       waiting = figure
