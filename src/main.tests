@@ -507,6 +507,41 @@ test "under --min, the columns and the piles follow the rows that are left" with
   })
 }
 
+test "receipts that are a cent out are small, whatever slip another might fit" with scenarios {
+  with_tool(() => {
+    expect compared("19.95+ 3+ 91.93+ T", "19.93+ 3+ 91.94+ T", "--min 0.05", exit_code: 1) == """
+       Line    A     Line    B     B - A
+                                      -0.01  sum of the discrepancies under 0.05
+      Total  114.88        114.87     -0.01
+
+      2 discrepancies, for a difference of -0.01.
+      2 are under 0.05.
+      """
+    expect compared("5.25+ 10+ 20+ 6.25+ 30+ T", "5.26+ 10+ 20+ 6.26+ 30+ T", "", exit_code: 1)
+      == """
+         Line   A     Line   B     B - A
+            1   5.25     1   5.26     +0.01  different amounts
+            4   6.25     4   6.26     +0.01  different amounts
+        Total  71.50        71.52     +0.02
+
+        2 discrepancies, for a difference of +0.02.
+        """
+  })
+}
+
+test "receipts that are a cent out are paired in a pile that was turned over" with scenarios {
+  with_tool(() => {
+    expect compared("3+ 20+ 50+ 9+ T", "9+ 50.01+ 20.01+ 3+ T", "", exit_code: 1) == """
+       Line   A     Line   B     B - A
+          2  20.00     3  20.01     +0.01  different amounts
+          3  50.00     2  50.01     +0.01  different amounts
+      Total  82.00        82.02     +0.02
+
+      2 discrepancies, for a difference of +0.02.
+      """
+  })
+}
+
 test "a rounding row is never small" with scenarios {
   with_tool(() => {
     expect compared("1.005+\n2+\nT\n", "CUT\n1.005+\n2+\n0+\nT\n", "--min 0.05", exit_code: 1)
