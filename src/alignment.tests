@@ -1,3 +1,4 @@
+import random
 import ./tape
 import ./typing
 
@@ -43,4 +44,71 @@ test "a double entry isn't taken for a slip elsewhere" {
 
 test "the same calculation is paired, whatever it came to" {
   expect aligned("100+ 7+ 8%+", "100+ 8%+") == [1, 0, 2]
+}
+
+// Many of these are one slip from another, either as they are or a few cents out.
+const prices = [1995, 9193, 525, 625, 1234, 2135, 4500, 5400, 450, -450, -4502]
+
+// An entry on both tapes, in cents.
+data Place { first: Int?, second: Int? }
+
+fn keyed(cents: [Int]) -> Text {
+  cents
+    .map(
+      value => "{value.abs() / 100}.{(value.abs() % 100).zero_pad(2)}{if value < 0 { "-" } else { "+" }}"
+    )
+    .join(" ")
+}
+
+// Prices come up again, but not side by side, where one would be taken for a double entry.
+fn drawn_places(edit rng: random.Rng, offered: [Int]) -> List<Place> {
+  var drawn = List.filled_by(rng.below(9), _ => offered[rng.below(offered.size)])
+  drawn.dedup()
+  drawn.map(price => a_little_out(edit rng, price))
+}
+
+fn a_little_out(edit rng: random.Rng, price: Int) -> Place {
+  Place { first: price, second: price + [0, 0, 0, 1, 1, -1, -2, 9, -9][rng.below(9)] }
+}
+
+// In either order, and whichever tape is first, the amounts that are paired are those of a place.
+fn expect_paired_by_place(places: [Place]) {
+  first = places.filter_map(place => place.first)
+  var second = places.filter_map(place => place.second)
+  expected = places.filter_map(place => (try place.first, try place.second)).sorted()
+  for _ in 0..2 {
+    expect paired_cents(first, second).sorted() == expected
+    expect paired_cents(second, first).map(((b, a)) => (a, b)).sorted() == expected
+    second.reverse()
+  }
+}
+
+fn paired_cents(first: [Int], second: [Int]) -> List<(Int, Int)> {
+  var pairs = List<(Int, Int)>()
+  for at, line in aligned(keyed(first), keyed(second)) {
+    if line > 0 { pairs.push((first[at], second[line - 1])) }
+  }
+
+  pairs
+}
+
+test "receipts that are a few cents out are paired, however often a price comes up" (seed: u64) {
+  var rng = random.new(seed)
+  for _ in 0..10 {
+    expect_paired_by_place(drawn_places(edit rng, prices[..2 + rng.below(10)]))
+  }
+}
+
+test "receipts that are a few cents out are paired, with omissions elsewhere" (seed: u64) {
+  var rng = random.new(seed), drawn: List<Int> = copy prices[..]
+  rng.shuffle(edit drawn)
+  var places = drawn[..rng.below(9)].map(price => a_little_out(edit rng, price))
+  at = rng.below(places.size + 1)
+  omission: List<Place> = [
+    Place { first: 77700, second: 77700 },
+    Place { first: 88800, second: none },
+    Place { first: 66600, second: 66600 },
+  ]
+
+  expect_paired_by_place(places[..at] + omission + places[at..])
 }
