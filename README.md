@@ -118,6 +118,11 @@ Each step pairs only what the steps above it have left, and `--min` has no effec
 1. **Equal amounts with the same note,** wherever they are in the pile. The note has to be on the
    entry's own line, and just the same, so `#bus` isn't `#Bus`. It never pairs unequal amounts.
 2. **Other equal amounts,** by their order. A differing note alone is no discrepancy.
+3. **Amounts under 0.10 apart in the same place,** in the same or the opposite order, whatever slip
+   another amount might fit. The same place is equally far along two stretches of the same length: the
+   whole piles, or what lies between entries that agree. So a receipt that's a cent out can still be two
+   large rows if it has moved, or if its stretch has an omission. Beside an equal receipt, as in
+   `7.50+ 7.50+` and `7.50+ 7.51+`, it's a double entry and an omission.
 
 ## Settling
 `tape settle A B PICKS...` makes B follow A in the discrepancies that you pick, in one save. Pick one by

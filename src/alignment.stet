@@ -1,7 +1,7 @@
 // Decides which entries of two piles stand for the same receipt. This is guesswork, so nothing that
 // has to add up depends on it.
 import ./amount { Amount }
-import ./lineup { Lineup, counts }
+import ./lineup { Lineup, counts, is_near, places }
 import ./piles { Entry }
 import ./slips { miskeyed }
 
@@ -32,6 +32,13 @@ pub fn partners(first: [Entry], second: [Entry]) -> List<Size?> {
     second.map(entry => some(entry.amount)),
   )
 
+  first_doubled = doubled(first_amounts, second_amounts)
+  second_doubled = doubled(second_amounts, first_amounts)
+  for (at, other) in matching.same_places(lined_up) {
+    if first_doubled[at] or second_doubled[other] { continue }
+    if is_near(first_amounts[at], second_amounts[other]) { matching.pair_if_free(at, other) }
+  }
+
   matching.pair_by(
     at => if first[at].key is :post(:calculated(calculation), _) { [calculation] } else { [] },
     at => if second[at].key is :post(:calculated(calculation), _) { calculation } else { none },
@@ -42,8 +49,6 @@ pub fn partners(first: [Entry], second: [Entry]) -> List<Size?> {
   )
 
   // The guesses that are left are less likely than a double entry.
-  first_doubled = doubled(first_amounts, second_amounts)
-  second_doubled = doubled(second_amounts, first_amounts)
   matching.pair_by(
     at => if first_doubled[at] { [] } else { miskeyed(first_amounts[at]) },
     at => if second_doubled[at] { none } else { second_amounts[at] },
@@ -198,6 +203,23 @@ fn Matching.pair_equal<Label: Key + Copy>(
     edit others = free.get(wanted else continue) else continue
     @pair(at, others.pop() else continue)
   }
+}
+
+// The entries that are in the same place, likeliest first. A place is counted from the entries that
+// line up, from those that are paired, or from the ends of the piles, in either direction.
+fn Matching.same_places(self, lined_up: Lineup) -> List<(Size, Size)> {
+  var paired = List<(Size, Size)>(), found = List<(Size, Size)>()
+  for at, partner in @partners {
+    if partner is some(other) { paired.push((at, other)) }
+  }
+
+  for is_reversed in [lined_up.is_reversed, not lined_up.is_reversed] {
+    found += places(lined_up.anchors, is_reversed, @partners.size, @takers.size)
+    found += places(paired, is_reversed, @partners.size, @takers.size)
+    found += places([], is_reversed, @partners.size, @takers.size)
+  }
+
+  found
 }
 
 // Pairs each free first entry with the earliest free second entry that has a label that it wants.

@@ -46,6 +46,28 @@ test "the same calculation is paired, whatever it came to" {
   expect aligned("100+ 7+ 8%+", "100+ 8%+") == [1, 0, 2]
 }
 
+test "amounts in the same place are one receipt if they're under 0.10 apart" {
+  expect aligned("12+ 3+ 21.099999+", "12.099999+ 3+ 21+") == [1, 2, 3]
+  expect aligned("12+ 3+ 21.10+", "12.10+ 3+ 21+") == [3, 2, 1]
+  expect aligned("20+ 50+", "50.01+ 20.01+") == [2, 1]
+  expect aligned("10+ 0.85+ 8%+", "10+ 8%+ 3+") == [1, 2, 3]
+}
+
+test "a place is counted from the paired entries around it, or from the ends of the piles" {
+  expect aligned("3+ 5+ #a\n12.34+ 9+", "3+ 5+ #b\n5+ #a\n12.35+ 9+") == [1, 3, 4, 5]
+  expect aligned("1+ 2+ 12.34+ 3+ 4+", "3+ 4+ 12.35+ 1+ 2+") == [4, 5, 3, 1, 2]
+}
+
+test "equal amounts are paired before near ones" {
+  expect aligned("5+ 5.01+ 7+ 8+", "5.01+ 5+ 7+ 8+") == [2, 1, 3, 4]
+}
+
+test "a near amount isn't paired if it has moved, or is beside an omission or its twin" {
+  expect aligned("3+ 12.34+ 61.07+ 7+", "7+ 3+ 61.07+ 12.35+") == [2, 0, 3, 1]
+  expect aligned("3+ 12.34+ 61.07+ 7+", "3+ 12.35+ 7+") == [1, 0, 0, 3]
+  expect aligned("3+ 7.50+ 7.50+ 9+", "3+ 7.50+ 7.51+ 9+") == [1, 2, 0, 4]
+}
+
 // Many of these are one slip from another, either as they are or a few cents out.
 const prices = [1995, 9193, 525, 625, 1234, 2135, 4500, 5400, 450, -450, -4502]
 

@@ -9,15 +9,32 @@ pub data Lineup { anchors: List<(Size, Size)>, is_reversed: Bool }
 
 // A pile that's turned over as it's added is in reverse order the second time, so this tries both.
 pub fn best(first: [Entry], second: [Entry]) -> Lineup {
-  meant = meant_amounts(first.map(entry => entry.amount), second.map(entry => entry.amount))
+  tally = Tally {
+    first: counts(first.map(entry => entry.amount)),
+    second: counts(second.map(entry => entry.amount)),
+  }
+
+  meant = tally.meant_amounts()
   first_meant = first.map(entry => meant.get(entry.amount) else entry.amount)
   second_meant = second.map(entry => meant.get(entry.amount) else entry.amount)
-  forward = by_diff(first_meant, second_meant, is_reversed: false)
-  backward = by_diff(first_meant, second_meant, is_reversed: true)
-  if backward.closeness(first, second) > forward.closeness(first, second) {
-    backward
-  } else {
-    forward
+  var tried = [false, true].map(is_reversed => by_diff(first_meant, second_meant, is_reversed))
+
+  // A diff knows nothing of near amounts, so it may line one up with a twin from another place.
+  if first.size == second.size {
+    for is_reversed in [false, true] {
+      plain = by_position(first, second, is_reversed)
+      if plain.near_count(first, second, tally) > 0 { tried.push(plain) }
+    }
+  }
+
+  tried.max_by(each => each.closeness(first, second, tally)) else panic("both diffs were tried")
+}
+
+fn by_position(first: [Entry], second: [Entry], is_reversed: Bool) -> Lineup {
+  facing = places([], is_reversed, first.size, second.size)
+  Lineup {
+    anchors: facing.filter(((at, other)) => first[at].amount == second[other].amount),
+    is_reversed,
   }
 }
 
@@ -37,36 +54,79 @@ fn by_diff(first: [Amount], second: [Amount], is_reversed: Bool) -> Lineup {
   Lineup { anchors, is_reversed }
 }
 
+// How often each pile has each amount.
+data Tally { first: Map<Amount, Int>, second: Map<Amount, Int> }
+
+// How much more often the first pile has this amount than the second.
+fn Tally.surplus(self, value: Amount) -> Int {
+  (@first.get(value) else 0) - (@second.get(value) else 0)
+}
+
 // Maps an amount that the second pile has too often to one that the first has too often, where one
 // slip could explain both. Lining up the piles as if those were equal keeps a slip in its place.
 // Otherwise `45+ 45+` and `54+ 45+` could be lined up by the first 45, with the second left over.
-fn meant_amounts(first: [Amount], second: [Amount]) -> Map<Amount, Amount> {
-  first_counts = counts(first)
-  second_counts = counts(second)
+fn Tally.meant_amounts(self) -> Map<Amount, Amount> {
   var meant = Map<Amount, Amount>()
-  for value, count in first_counts {
-    if count <= (second_counts.get(value) else 0) { continue }
+  for value, _ in @first {
+    if @surplus(value) <= 0 { continue }
     for other in miskeyed(value) {
-      if (second_counts.get(other) else 0) <= (first_counts.get(other) else 0) { continue }
+      if not @second.has(other) or @surplus(other) >= 0 { continue }
 
       // Without a twin in the other pile, neither can be lined up in the wrong place.
-      if second_counts.has(value) or first_counts.has(other) { meant[other] = value }
+      if @second.has(value) or @first.has(other) { meant[other] = value }
     }
   }
 
   meant
 }
 
-// How many entries line up, and how many of those are equal. If whole piles line up both ways, only
-// their notes can tell the order.
-fn Lineup.closeness(self, first: [Entry], second: [Entry]) -> (Int, Int, Int) {
+// How many entries line up or are near, and how many of those are equal. If whole piles line up
+// both ways, only their notes can tell the order.
+fn Lineup.closeness(self, first: [Entry], second: [Entry], tally: Tally) -> (Int, Int, Int) {
+  matched = @anchors.size + @near_count(first, second, tally)
   equal = @anchors.filter(((at, other)) => first[at].amount == second[other].amount)
-  is_whole = @anchors.size == first.size and @anchors.size == second.size
+  is_whole = matched == first.size and matched == second.size
   same_notes = equal.count(((at, other)) => {
     is_whole and not first[at].note.is_empty() and first[at].note == second[other].note
   })
 
-  (@anchors.size, equal.size, same_notes)
+  (matched, equal.size, same_notes)
+}
+
+// Leaves out the amounts that will all find an equal partner.
+fn Lineup.near_count(self, first: [Entry], second: [Entry], tally: Tally) -> Int {
+  places(@anchors, @is_reversed, first.size, second.size).count(((at, other)) => {
+    is_near(first[at].amount, second[other].amount)
+      and tally.surplus(first[at].amount) > 0
+      and tally.surplus(second[other].amount) < 0
+  })
+}
+
+// Two amounts that are this near, and in the same place, are one receipt.
+pub fn is_near(first: Amount, second: Amount) -> Bool { (second - first).abs() < 0.10 }
+
+// The entries between the anchors that are in the same place. They're equally far along two
+// stretches of the same length, which run from one anchor or end of the piles to the next.
+pub fn places(
+  anchors: [(Size, Size)],
+  is_reversed: Bool,
+  first_size: Int,
+  second_size: Int,
+) -> List<(Size, Size)> {
+  (step, start, end) = if is_reversed { (-1, second_size, -1) } else { (1, -1, second_size) }
+  var found = List<(Size, Size)>(), top = -1, other_top = start
+  for next in 0..=anchors.size {
+    bottom: Int = if next < anchors.size { anchors[next].0 } else { first_size }
+    other_bottom: Int = if next < anchors.size { anchors[next].1 } else { end }
+    if other_bottom - other_top == step * (bottom - top) {
+      for at in top + 1..bottom { found.push((at, other_top + step * (at - top))) }
+    }
+
+    top = bottom
+    other_top = other_bottom
+  }
+
+  found
 }
 
 // The anchors cut both piles into gaps, and each belongs to the gap that it ends. This has the
