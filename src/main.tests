@@ -673,6 +673,27 @@ test "of two receipts for one amount, settling spares the one on both tapes" wit
   })
 }
 
+test "a pile's tax goes with its own pile's" with scenarios {
+  with_tool(() => {
+    expect settled("30+ 8%+ T 45+ 8%+ T", "54+ 8%+ T", "A4 A5") == """
+      Line 1 was: 54.00 +
+      1  45.00  +  (from A4)
+      2   3.60  +  8% of 45 (was 4.32)
+      3  48.60  T  total of 2 items (was 58.32)
+      2 discrepancies, for a difference of -32.40.
+      """
+    expect compared("30+ 8%+ T 45+ 8%+ T", "30+ T 54+ 8%+ T", "--whole", exit_code: 1) == """
+       Line   A     Line   B     B - A
+          2   2.40                  -2.40  omitted from B
+          4  45.00     3  54.00     +9.00  swapped digits
+          5   3.60     4   4.32     +0.72  same keys, worked out from different figures or switches
+      Total  81.00        88.32     +7.32
+
+      3 discrepancies, for a difference of +7.32.
+      """
+  })
+}
+
 test "settling rewrites a + that would become a carry" with scenarios {
   with_tool(() => {
     expect settled("5+ T 7+ T", "5+ T 5+ + # bus\n7+ T", "B3") == """
