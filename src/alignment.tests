@@ -134,3 +134,40 @@ test "receipts that are a few cents out are paired, with omissions elsewhere" (s
 
   expect_paired_by_place(places[..at] + omission + places[at..])
 }
+
+test "the same keys pair below a pair, even if that's paired by its keys too" {
+  expect aligned("300+ 2%+ T 45+ 8%+ 2%+ T", "70+ 8%+ S 2%+ T") == [0, 0, 0, 2, 3]
+  expect aligned("300+ 8%+ T 45+ 8%+ T", "70+ 8%+ T") == [0, 2, 0, 0]
+}
+
+// What became of a pile's two receipts on the second tape.
+type Fate = missing | untaxed | last_slipped | first_omitted
+
+const endings: List<Text> = ["8%+", "S 8%+", "8%+ 3%-", "x2+ 8%+ 8%+"]
+
+// No two of these piles have amounts that are equal, near or one slip apart.
+const taxed_piles = [(113, 307), (1039, 4561), (17203, 52877), (210011, 693407)]
+
+test "whichever piles are missing or moved, each tax goes with its own pile's" (seed: u64) {
+  var rng = random.new(seed), first = List<Text>(), second = List<Text>()
+  for number, (top, last) in taxed_piles {
+    // The notes only mark which lines belong together, since they pair no unequal amounts.
+    keys = endings[rng.below(endings.size)].words().list()
+    ending = List.filled_by(keys.size, at => "{keys[at]} #{number}.{at}\n").join("")
+    first.push("{top}+ {last}+ {ending} T")
+    match Fate.all[rng.below(Fate.all.size)] {
+      :missing => {}
+      :untaxed => second.push("{top}+ {last}+ T")
+      :last_slipped => second.push("{top}+ {last}0+ {ending} T")
+      :first_omitted => second.push("{last}+ {ending} T")
+    }
+  }
+
+  if each(false, true) { rng.shuffle(edit second) }
+  if each(false, true) { swap(edit first, edit second) }
+  (a, b) = (entries(first.join(" ")), entries(second.join(" ")))
+  for at, partner in partners(a, b) {
+    if a[at].note.is_empty() { continue }
+    expect partner == b.find_where(entry => entry.note == a[at].note)
+  }
+}
