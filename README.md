@@ -123,6 +123,11 @@ Each step pairs only what the steps above it have left, and `--min` has no effec
    whole piles, or what lies between entries that agree. So a receipt that's a cent out can still be two
    large rows if it has moved, or if its stretch has an omission. Beside an equal receipt, as in
    `7.50+ 7.50+` and `7.50+ 7.51+`, it's a double entry and an omission.
+4. **The same calculation,** such as `8%+`, whatever it came to. Two that are just below entries that
+   are paired with each other come first, so a tax goes with its own pile's. The rest go by their order.
+   A tax can still go with another pile's if the entry above it has no partner or several likely ones, or
+   if an earlier step paired the two taxes as equal or near.
+5. **Guesses:** amounts that are one slip apart, and then any that fill stretches of the same length.
 
 ## Settling
 `tape settle A B PICKS...` makes B follow A in the discrepancies that you pick, in one save. Pick one by

@@ -1,6 +1,7 @@
 // Decides which entries of two piles stand for the same receipt. This is guesswork, so nothing that
 // has to add up depends on it.
 import ./amount { Amount }
+import ./keys { Calculation }
 import ./lineup { Lineup, counts, is_near, places }
 import ./piles { Entry }
 import ./slips { miskeyed }
@@ -15,10 +16,7 @@ pub fn partners(first: [Entry], second: [Entry]) -> List<Size?> {
     takers: List.filled(second.size, none),
   }
 
-  first_amounts = first.map(entry => entry.amount)
-  second_amounts = second.map(entry => entry.amount)
   lined_up = lineup.best(first, second)
-  gaps = lined_up.gaps(first.size, second.size)
 
   // Equal amounts come before any guess, so that a shuffled pile shows no discrepancy.
   matching.pair_equal(
@@ -32,39 +30,12 @@ pub fn partners(first: [Entry], second: [Entry]) -> List<Size?> {
     second.map(entry => some(entry.amount)),
   )
 
-  first_doubled = doubled(first_amounts, second_amounts)
-  second_doubled = doubled(second_amounts, first_amounts)
-  for (at, other) in matching.same_places(lined_up) {
-    if first_doubled[at] or second_doubled[other] { continue }
-    if is_near(first_amounts[at], second_amounts[other]) { matching.pair_if_free(at, other) }
-  }
-
-  matching.pair_by(
-    at => if first[at].key is :post(:calculated(calculation), _) { [calculation] } else { [] },
-    at => if second[at].key is :post(:calculated(calculation), _) { calculation } else { none },
-  )
-  matching.pair_by(
-    at => miskeyed(first_amounts[at]).map(other => (gaps.first[at], other)),
-    at => (gaps.second[at], second_amounts[at]),
-  )
-
-  // The guesses that are left are less likely than a double entry.
-  matching.pair_by(
-    at => if first_doubled[at] { [] } else { miskeyed(first_amounts[at]) },
-    at => if second_doubled[at] { none } else { second_amounts[at] },
-  )
-
-  // Gaps of the same size probably hold the same receipts.
-  first_sizes = counts(gaps.first)
-  second_sizes = counts(gaps.second)
-  matching.pair_by(
-    at => {
-      gap = gaps.first[at]
-      if first_doubled[at] or first_sizes.get(gap) != second_sizes.get(gap) { [] } else { [gap] }
-    },
-    at => if second_doubled[at] { none } else { gaps.second[at] },
-  )
-
+  gaps = lined_up.gaps(first.size, second.size)
+  first_side = Side { entries: first, gaps: gaps.first, doubled: doubled(first, second) }
+  second_side = Side { entries: second, gaps: gaps.second, doubled: doubled(second, first) }
+  matching.pair_near(lined_up, first_side, second_side)
+  matching.pair_same_keys_below_pairs(first_side, second_side)
+  matching.guess(first_side, second_side)
   matching.partners
 }
 
@@ -205,6 +176,22 @@ fn Matching.pair_equal<Label: Key + Copy>(
   }
 }
 
+// One pile, with each entry's gap, and whether it may be a double entry.
+data Side { entries: [Entry], gaps: [Int], doubled: List<Bool> }
+
+fn Side.calculation(self, at: Int) -> Calculation? {
+  if @entries[at].key is :post(:calculated(calculation), _) { calculation } else { none }
+}
+
+fn Matching.pair_near(edit self, lined_up: Lineup, first: Side, second: Side) {
+  claim @extends(old self)
+
+  for (at, other) in @same_places(lined_up) {
+    if first.doubled[at] or second.doubled[other] { continue }
+    if is_near(first.entries[at].amount, second.entries[other].amount) { @pair_if_free(at, other) }
+  }
+}
+
 // The entries that are in the same place, likeliest first. A place is counted from the entries that
 // line up, from those that are paired, or from the ends of the piles, in either direction.
 fn Matching.same_places(self, lined_up: Lineup) -> List<(Size, Size)> {
@@ -222,23 +209,108 @@ fn Matching.same_places(self, lined_up: Lineup) -> List<(Size, Size)> {
   found
 }
 
-// Pairs each free first entry with the earliest free second entry that has a label that it wants.
+// Keeps a tax with its own pile's. The entries above two taxes may only be paired by a later guess,
+// so this tries the guesses on a copy. The first try leaves out the taxes themselves, since a wrong
+// pair of them would bring the taxes below it together too.
+fn Matching.pair_same_keys_below_pairs(edit self, first: Side, second: Side) {
+  claim @extends(old self)
+
+  for is_first_try in [true, false] {
+    in_both = free_calculations(@partners, first).intersection(free_calculations(@takers, second))
+    if in_both.is_empty() { return }
+    var trial = copy self
+    trial.guess(first, second, left_out: if is_first_try { in_both } else { Set() })
+    for at in 1..@partners.size {
+      above = @partners[at - 1] else trial.partners[at - 1] else continue
+      other = above + 1
+      if other == @takers.size or first.calculation(at) is none { continue }
+      if first.calculation(at) == second.calculation(other) { @pair_if_free(at, other) }
+    }
+  }
+}
+
+fn free_calculations(partners: [Size?], side: Side) -> Set<Calculation> {
+  var found = Set<Calculation>()
+  for at, partner in partners {
+    if partner is none and side.calculation(at) is some(calculation) { found.add(calculation) }
+  }
+
+  found
+}
+
+fn Matching.guess(edit self, first: Side, second: Side, left_out: Set<Calculation> = Set()) {
+  claim @extends(old self)
+
+  first_open = open_entries(@partners, first, left_out)
+  second_open = open_entries(@takers, second, left_out)
+  if first_open.is_empty() or second_open.is_empty() { return }
+  @pair_by(
+    first_open,
+    second_open,
+    at => if first.calculation(at) is some(calculation) { [calculation] } else { [] },
+    at => second.calculation(at),
+  )
+  @pair_by(
+    first_open,
+    second_open,
+    at => miskeyed(first.entries[at].amount).map(other => (first.gaps[at], other)),
+    at => (second.gaps[at], second.entries[at].amount),
+  )
+
+  // The guesses that are left are less likely than a double entry.
+  first_single = first_open.filter(at => not first.doubled[at])
+  second_single = second_open.filter(at => not second.doubled[at])
+  @pair_by(
+    first_single,
+    second_single,
+    at => miskeyed(first.entries[at].amount),
+    at => second.entries[at].amount,
+  )
+
+  // Gaps of the same size probably hold the same receipts.
+  first_sizes = counts(first.gaps)
+  second_sizes = counts(second.gaps)
+  @pair_by(
+    first_single,
+    second_single,
+    at => {
+      gap = first.gaps[at]
+      if first_sizes.get(gap) == second_sizes.get(gap) { [gap] } else { [] }
+    },
+    at => second.gaps[at],
+  )
+}
+
+fn open_entries(partners: [Size?], side: Side, left_out: Set<Calculation>) -> List<Size> {
+  var found = List<Size>()
+  for at, partner in partners {
+    is_left_out = side.calculation(at) is some(calculation) and left_out.has(calculation)
+    if partner is none and not is_left_out { found.push(at) }
+  }
+
+  found
+}
+
+// Of these entries, pairs each free first one with the earliest free second one that has a label
+// that it wants.
 fn Matching.pair_by<Label: Key + Copy>(
   edit self,
+  first: [Size],
+  second: [Size],
   wanted: fn(Size) -> List<Label>,
   label_of: fn(Size) -> Label?,
 ) {
   claim @extends(old self)
 
   var free = Map<Label, List<Size>>()
-  for other in reverse 0..@takers.size {
+  for other in reverse second {
     if @takers[other] is none and label_of(other) is some(label) {
       free.get_or_insert(label, []).push(other)
     }
   }
 
   if free.is_empty() { return }
-  for at in 0..@partners.size {
+  for at in first {
     invariant @extends(old self)
 
     if @partners[at] is not none { continue }
@@ -262,10 +334,11 @@ fn Matching.pair(edit self, at: Size, other: Size) {
 }
 
 // Whether each amount equals its neighbor and is in the other pile too.
-fn doubled(amounts: [Amount], others: [Amount]) -> List<Bool> {
-  known = Set.of(others)
-  List.filled_by(amounts.size, at => {
-    (amounts.get(at - 1) == amounts[at] or amounts.get(at + 1) == amounts[at])
-      and known.has(amounts[at])
+fn doubled(entries: [Entry], others: [Entry]) -> List<Bool> {
+  known = Set.of(others.map(entry => entry.amount))
+  List.filled_by(entries.size, at => {
+    value = entries[at].amount
+    (entries.get(at - 1)?.amount == value or entries.get(at + 1)?.amount == value)
+      and known.has(value)
   })
 }
