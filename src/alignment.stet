@@ -19,16 +19,20 @@ pub fn partners(first: [Entry], second: [Entry]) -> List<Size?> {
   lined_up = lineup.best(first, second)
 
   // Equal amounts come before any guess, so that a shuffled pile shows no discrepancy.
-  matching.pair_equal(
-    lined_up,
-    first.map(entry => entry.noted()),
-    second.map(entry => entry.noted()),
-  )
+  if first.any(entry => not entry.note.is_empty()) {
+    matching.pair_equal(
+      lined_up,
+      first.map(entry => entry.noted()),
+      second.map(entry => entry.noted()),
+    )
+  }
+
   matching.pair_equal(
     lined_up,
     first.map(entry => some(entry.amount)),
     second.map(entry => some(entry.amount)),
   )
+  if not matching.partners.has(none) or not matching.takers.has(none) { return matching.partners }
 
   gaps = lined_up.gaps(first.size, second.size)
   first_side = Side { entries: first, gaps: gaps.first, doubled: doubled(first, second) }

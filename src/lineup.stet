@@ -84,13 +84,12 @@ fn Tally.meant_amounts(self) -> Map<Amount, Amount> {
 // both ways, only their notes can tell the order.
 fn Lineup.closeness(self, first: [Entry], second: [Entry], tally: Tally) -> (Int, Int, Int) {
   matched = @anchors.size + @near_count(first, second, tally)
-  equal = @anchors.filter(((at, other)) => first[at].amount == second[other].amount)
-  is_whole = matched == first.size and matched == second.size
-  same_notes = equal.count(((at, other)) => {
-    is_whole and not first[at].note.is_empty() and first[at].note == second[other].note
-  })
-
-  (matched, equal.size, same_notes)
+  equal = @anchors.count(((at, other)) => first[at].amount == second[other].amount)
+  if matched < max(first.size, second.size) { return (matched, equal, 0) }
+  noted = @anchors.count(
+    ((at, other)) => first[at].noted() is some(receipt) and second[other].noted() == receipt
+  )
+  (matched, equal, noted)
 }
 
 // Leaves out the amounts that will all find an equal partner.

@@ -77,3 +77,18 @@ cmp first by_all
 "$PROGRAM" settle first by_lines $(cat picks) | cmp - out
 cmp first by_lines
 "$PROGRAM" --help | grep -qF 'settle A B'
+
+# 200,000 receipts that are each a cent out, in the opposite order. Many fit another's slip.
+awk 'BEGIN { for (n = 200000; n >= 1; n--) print n ".26+" }' > turned
+"$PROGRAM" compare first turned --min 0.05 | tail -n 1 | grep -qxF '200,000 are under 0.05.'
+
+# 200,000 receipts that only their notes tell apart.
+awk 'BEGIN { for (n = 1; n <= 200000; n++) print "7.50 + # fare " n }' > fares
+sed 70000d fares > fewer
+"$PROGRAM" settle fares fewer A70000 > out
+cmp fares fewer
+
+# 100,000 taxed piles. The first is missing, and the others have the wrong sign.
+awk 'BEGIN { for (n = 1; n <= 100000; n++) print n "+ 8%+ T" }' > taxed
+awk 'BEGIN { for (n = 2; n <= 100000; n++) print n "- 8%+ T" }' > refunded
+"$PROGRAM" compare taxed refunded | awk '/omitted/ { printf "%s ", $1 }' | grep -qxF '1 2 '
