@@ -198,6 +198,8 @@ Comparing:
 - The count of discrepancies is zero just when there are none, even if they cancel out.
 - An amount that's in both piles equally often is in no discrepancy. So a pile's amounts in another
   order show none, unless they were rounded to another total.
+- A receipt that's in both piles equally often, with the same amount and the same written note, is in
+  no discrepancy.
 - Two tapes that run are refused only if the total of a pile, or of a whole tape, overflows.
 
 Which unequal amounts share a row is a guess, and isn't proved. So a receipt that's a cent out may be
@@ -214,8 +216,8 @@ Settling, when it isn't refused:
   That nothing changes if A and B are one file is only tested.
 
 ## What's checked on every run
-- That no entry is paired twice. If one is, `compare` stops with a panic. The proof about shuffled
-  piles rests on this check.
+- That no entry is paired twice. If one is, `compare` stops with a panic. The proofs about shuffled
+  piles and notes rest on this check.
 - That settling changes no entry that agreed, or else it's refused, and that it turns no carry into an
   entry, or else it stops with a panic and saves nothing. The first two proofs about settling rest on
   these checks.

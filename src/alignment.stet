@@ -3,13 +3,14 @@
 import ./amount { Amount }
 import ./keys { Calculation }
 import ./lineup { Lineup, counts, is_near, places }
-import ./piles { Entry }
+import ./piles { Entry, NotedReceipt }
 import ./slips { miskeyed }
 
 // Returns each first entry's partner in `second`, if it has one.
 pub fn partners(first: [Entry], second: [Entry]) -> List<Size?> {
   claim is_one_to_one(result, first.size, second.size)
   claim pairs_equal_amounts(result, first, second)
+  claim pairs_same_notes(result, first, second)
 
   var matching = Matching {
     partners: List.filled(first.size, none),
@@ -82,6 +83,40 @@ pub spec fn is_left_in_second(
   any other, twin in second {
     twin.amount == value
       and every at, partner in partners { partner != other or first.get(at)?.amount != value }
+  }
+}
+
+// No receipt with a note is left over in both piles.
+pub spec fn pairs_same_notes(partners: [Size?], first: [Entry], second: [Entry]) -> Bool {
+  every entry in first {
+    if entry.noted() is some(receipt) {
+      not (is_noted_left_in_first(receipt, partners, first, second)
+        and is_noted_left_in_second(receipt, partners, first, second))
+    }
+  }
+}
+
+pub spec fn is_noted_left_in_first(
+  receipt: NotedReceipt,
+  partners: [Size?],
+  first: [Entry],
+  second: [Entry],
+) -> Bool {
+  any at, entry in first {
+    entry.noted() == receipt
+      and not (partners.get(at) is some(some(other)) and second.get(other)?.noted() == receipt)
+  }
+}
+
+pub spec fn is_noted_left_in_second(
+  receipt: NotedReceipt,
+  partners: [Size?],
+  first: [Entry],
+  second: [Entry],
+) -> Bool {
+  any other, twin in second {
+    twin.noted() == receipt
+      and every at, partner in partners { partner != other or first.get(at)?.noted() != receipt }
   }
 }
 

@@ -1,5 +1,8 @@
 // Accounts for the difference between two tapes, which is the second total less the first.
-import ./alignment { is_left_in_first, is_left_in_second, is_one_to_one, pairs_equal_amounts }
+import ./alignment {
+  is_left_in_first, is_left_in_second, is_noted_left_in_first, is_noted_left_in_second,
+  is_one_to_one, pairs_equal_amounts, pairs_same_notes,
+}
 import ./amount { Amount, Money }
 import ./piles { Entry, Pile, can_total, is_merged, is_total_of, piles_on }
 import ./tape { Tape }
@@ -61,6 +64,9 @@ pub type Section {
   // Wherever two entries for one amount are in their piles, they're never both blamed.
   claim blames_no_amount_twice(@rows)
 
+  // Nor are two with one amount and one written note both left without such a partner.
+  claim parts_no_noted_receipt(@rows)
+
 spec fn blames_no_amount_twice(rows: [Row]) -> Bool {
   every row in rows {
     every other in rows {
@@ -68,6 +74,16 @@ spec fn blames_no_amount_twice(rows: [Row]) -> Bool {
           and other.second() is some(twin)
           and entry.amount == twin.amount {
         not (row.is_discrepancy() and other.is_discrepancy())
+      }
+    }
+  }
+}
+
+spec fn parts_no_noted_receipt(rows: [Row]) -> Bool {
+  every row in rows {
+    every other in rows {
+      if row.first()?.noted() is some(receipt) and other.second()?.noted() == receipt {
+        row.second()?.noted() == receipt or other.first()?.noted() == receipt
       }
     }
   }
@@ -184,6 +200,8 @@ fn make_rows(first: [Entry], second: [Entry], partners: [Size?]) -> List<Row> {
     blames_no_amount_twice(result)
   }
 
+  claim if is_valid and pairs_same_notes(partners, first, second) { parts_no_noted_receipt(result) }
+
   var rows = List<Row>(), unpaired: List<Entry?> = second.map(entry => some(entry))
   for at, entry in first {
     invariant explained(rows) + unpaired.sum(left => units_of(left))
@@ -200,6 +218,10 @@ fn make_rows(first: [Entry], second: [Entry], partners: [Size?]) -> List<Row> {
       every row in rows { blames_leftovers(row, partners, first, second) }
     }
 
+    invariant if is_valid {
+      every row in rows { parts_leftovers(row, partners, first, second) }
+    }
+
     partner = if partners[at] is some(other) { unpaired[other].take() } else { none }
     rows.push(if partner is some(other) { :pair(entry, other) } else { :only_first(entry) })
   }
@@ -212,6 +234,10 @@ fn make_rows(first: [Entry], second: [Entry], partners: [Size?]) -> List<Row> {
 
     invariant if is_valid {
       every row in rows { blames_leftovers(row, partners, first, second) }
+    }
+
+    invariant if is_valid {
+      every row in rows { parts_leftovers(row, partners, first, second) }
     }
 
     if left is some(entry) { rows.push(:only_second(entry)) }
@@ -232,6 +258,21 @@ spec fn blames_leftovers(row: Row, partners: [Size?], first: [Entry], second: [E
       } else {
         true
       })
+  } else {
+    true
+  }
+}
+
+spec fn parts_leftovers(row: Row, partners: [Size?], first: [Entry], second: [Entry]) -> Bool {
+  on_first = row.first()?.noted()
+  on_second = row.second()?.noted()
+  if on_first == on_second { return true }
+  if on_first is some(receipt) and not is_noted_left_in_first(receipt, partners, first, second) {
+    return false
+  }
+
+  if on_second is some(receipt) {
+    is_noted_left_in_second(receipt, partners, first, second)
   } else {
     true
   }

@@ -103,10 +103,12 @@ fn ends_with_total(lines: [Line]) -> Bool {
 }
 
 // An entry and a pile as a reader finds them on the tape, in millionths.
-pub spec data SeenEntry { line: Int, units: Int }
+pub spec data SeenEntry { line: Int, units: Int, note: Text }
 pub spec data SeenPile { entries: [SeenEntry], rounding: Int, total: Int }
 
-pub spec fn Entry.seen(self) -> SeenEntry { SeenEntry { line: @line, units: @amount.units } }
+pub spec fn Entry.seen(self) -> SeenEntry {
+  SeenEntry { line: @line, units: @amount.units, note: @note }
+}
 
 pub spec fn Pile.seen(self) -> SeenPile {
   SeenPile {
@@ -147,9 +149,9 @@ spec fn last_entries(lines: [Line]) -> [SeenEntry] {
   match (last.stroke.key, last.figure) {
     _ if is_carry(last, above) => earlier
     (:post(_, :add), some(figure)) =>
-      earlier + [SeenEntry { line: lines.size, units: figure.units }]
+      earlier + [SeenEntry { line: lines.size, units: figure.units, note: last.stroke.note }]
     (:post(_, :subtract), some(figure)) =>
-      earlier + [SeenEntry { line: lines.size, units: -figure.units }]
+      earlier + [SeenEntry { line: lines.size, units: -figure.units, note: last.stroke.note }]
     else => earlier
   }
 }

@@ -1,7 +1,7 @@
 // Proves that the order of a pile's entries doesn't matter to a comparison.
 import ./amount { Amount }
 import ./comparison { Section }
-import ./piles { Entry }
+import ./piles { Entry, NotedReceipt }
 
 // A pile's amounts in another order are no discrepancy, unless they were rounded to another total.
 pub proof fn order_is_no_discrepancy(section: Section) {
@@ -71,6 +71,43 @@ pub proof fn amounts_are_counted(sides: [Entry?], entries: [Entry], value: Amoun
       }
     } else {
       amounts_are_counted(rest, entries, value)
+    }
+  }
+}
+
+// A receipt that both piles have equally often, with one amount and one written note, is in no
+// discrepancy, however many others have its amount.
+pub proof fn noted_receipt_is_not_blamed(section: Section, receipt: NotedReceipt) {
+  spec rows = section.rows
+  claim if section.first.entries.count(entry => entry.noted() == receipt)
+      == section.second.entries.count(entry => entry.noted() == receipt) {
+    every row in rows {
+      if row.first()?.noted() == receipt or row.second()?.noted() == receipt {
+        not row.is_discrepancy()
+      }
+    }
+  }
+
+  receipts_are_counted(rows.map(row => row.first()), section.first.entries, receipt)
+  receipts_are_counted(rows.map(row => row.second()), section.second.entries, receipt)
+}
+
+proof fn receipts_are_counted(sides: [Entry?], entries: [Entry], receipt: NotedReceipt) {
+  require every entry: Entry {
+    sides.count(side => side == entry) == entries.count_of(entry)
+  }
+
+  claim sides.count(side => side?.noted() == receipt)
+    == entries.count(entry => entry.noted() == receipt)
+
+  if sides.last() is some(side) {
+    rest = sides[..sides.size - 1]
+    if side is some(entry) {
+      if entries.find_where(each => each == entry) is some(at) {
+        receipts_are_counted(rest, entries.without(at), receipt)
+      }
+    } else {
+      receipts_are_counted(rest, entries, receipt)
     }
   }
 }
