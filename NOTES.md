@@ -1,13 +1,10 @@
 # Notes
 
 ## Open questions about the spec
-- What should `compare --min` print when the small discrepancies don't cancel out? Just leaving them
-  out, as its ticket says, would break rule 2, which is SPEC.md's and which the ticket doesn't lift. So
-  I kept the rule: one row above `Total` then gives their sum. If they cancel out, as in all of the
-  ticket's cases, there's no such row.
-- Should each `Pile` row still be the sum of the rows above it under `--min`? I took rule 2 to be about
-  whole tapes, so the one row covers all the piles, and a `Pile` row includes small discrepancies that
-  aren't shown above it.
+- Is a receipt that's a cent out "in the same place" when it's beside an equal receipt or an omission?
+  Its line may be the same, as in `3+ 7.50+ 7.50+ 9+` and `3+ 7.50+ 7.51+ 9+`, or in
+  `3+ 12.34+ 61.07+ 7+` and `3+ 12.35+ 7+`. But those two are in the first question in REVIEWS.md, where
+  you said that today's behavior stays. So I left them unpaired, as limits of the rule about 0.10.
 
 ## Rules that must always hold
 1. Every subtotal and total equals the entries above it, back to the last total, under the rounding
@@ -81,8 +78,14 @@
 - One of two equal receipts side by side is a double entry, unless the slip is in the same place. So
   in a shuffled pile, one such slip may be listed as a double entry and an omission. In any pile, so
   is a wrong amount that no single slip explains.
+- Amounts under 0.10 apart are paired before the same keys are. They're looked for in the order that the
+  piles seem to be in, and then in the opposite one.
+- An entry is "just below" the one before it in its pile, even if subtotals, notes or switches come
+  between.
 - An entry for zero that's on only one tape is small under any `--min` but 0. Entries that agree are
   never counted as small.
+- Under `--min`, one row above `Total` gives the sum of the small discrepancies of all the piles, unless
+  they cancel out. A `Pile` row includes its small ones, though they aren't shown above it.
 - The row for the sum of the small discrepancies has only a B - A, which is printed in full even if
   it's more than the machine holds. It isn't counted as a discrepancy, and `--all` has no such row.
 - `--min` takes the next argument, whatever it is. One that isn't an amount, or that the machine can't

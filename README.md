@@ -45,7 +45,10 @@ keystroke to a line, and you may edit it.
 
 `add` won't start a tape whose name reads as keys or a note, such as `12.34+` or `T`, since the file
 name has probably been forgotten. To start one, put `./` before the name. Once it exists, it opens
-by either name.
+by either name. A name that's only nearly keys, such as `12,50+`, is taken for a name.
+
+Standard input is read to its end before any key is run. So at a terminal, one typo refuses the whole
+pile at Ctrl-D. Key a long pile in several `add`s, or in a file.
 
 An argument that's just `--` is refused where keys go. To press `-` twice, write `- -`. Before a file
 name, `--` ends the options, as in `tape add -- -march 1+`.
@@ -77,10 +80,12 @@ Line 2 was: 54.00 +
 
 `tape insert FILE LINE KEYS` and `tape remove FILE LINE` rerun the tape in the same way. To label a line,
 correct it with just a note, as in `tape correct second 2 '#taxi'`. The line keeps its key.
+An entry that's inserted between a total and its carry gets no warning, though the `+` then repeats it.
 
 The receipts in a pile may be in any order. Tapes with the same number of piles are compared pile by
 pile, unless you give `--whole`. `--all` shows the entries that agree too. A cause is a likely one,
-and only the receipts can say which tape is right.
+and only the receipts can say which tape is right. Piles go by their order, so give `--whole` if they
+were added in another. Memory isn't compared, so `5M+ 7M+ T` agrees with `5M+ 70M+ T`.
 
 `--min AMOUNT` leaves out the small change: each discrepancy whose B - A, without its sign, is less than
 AMOUNT. Write it as you'd key it, with no sign. A rounding row is never left out. Unless the small ones
@@ -111,6 +116,7 @@ first total that isn't carried. Any rounding of the carried totals is part of th
 A carry is only a `+` with no amount, when the last figure printed above it is a T's. Notes, switches
 and MC may come between. A total that's brought forward any other way is an entry, and so counts
 again: a second `+`, `S +`, `T -`, `MR +`, a calculation on the total, or keying it again by hand.
+So a grand total through memory, as in `12+ T M+ 45+ T M+ MR + T`, doubles the total and any difference.
 
 ### Which entries are paired
 Each step pairs only what the steps above it have left, and `--min` has no effect on any.
@@ -128,6 +134,8 @@ Each step pairs only what the steps above it have left, and `--min` has no effec
    A tax can still go with another pile's if the entry above it has no partner or several likely ones, or
    if an earlier step paired the two taxes as equal or near.
 5. **Guesses:** amounts that are one slip apart, and then any that fill stretches of the same length.
+   Two different receipts, such as 112.34 and 112.43, may so be listed as one small discrepancy, which
+   `--min` leaves out. `settle` acts on the same guesses.
 
 ## Settling
 `tape settle A B PICKS...` makes B follow A in the discrepancies that you pick, in one save. Pick one by
@@ -149,12 +157,15 @@ The tapes agree.
 
 - An entry that's only on B is removed.
 - One that's only on A is put in, with its note. **Its place is a guess,** usually just below the
-  receipt that it follows on A, so check any subtotal that matters to you.
+  receipt that it follows on A, so check any subtotal that matters to you. It brings no T, so if the
+  tapes have different numbers of piles, it may go into the pile before its own.
 - Where the amounts differ, B's line stays if it has come right by itself, as a percentage may.
-  Otherwise it's replaced, and keeps its note, or takes A's if it has none.
+  Otherwise it's replaced, and keeps its note, or takes A's if it has none. The note stays even if it
+  names another receipt.
 - A new line gets A's keys if they make A's amount in that place, and otherwise the plain amount.
 - A bare `+` or `-` that repeated an entry keeps its amount unless you pick it, and is rewritten as
-  that amount if need be. Every other line keeps its keys, and is rerun.
+  that amount if need be. Every other line keeps its keys, and is rerun. So an `x2+` or `M+` whose entry
+  is removed uses the figure above that.
 
 Nothing is saved if a pick names no discrepancy, if an entry that agreed with A would change its
 amount, or if the tapes can't be run or compared, before or after. If the entry is a percentage,
@@ -202,9 +213,7 @@ Comparing:
   no discrepancy.
 - Two tapes that run are refused only if the total of a pile, or of a whole tape, overflows.
 
-Which unequal amounts share a row is a guess, and isn't proved. So a receipt that's a cent out may be
-listed as large discrepancies, and two different receipts may be listed as one small one, which `--min`
-leaves out. `settle` acts on the same guess.
+Which unequal amounts share a row isn't proved.
 
 Settling, when it isn't refused:
 - After `all`, B's entries are just A's amounts, each as often, though they may be in other piles.
@@ -237,6 +246,9 @@ On generated inputs, as well as examples:
   file.
 - Recognizing swapped digits and slipped points, and that one slip in a pile that's in the same or
   the opposite order is one discrepancy, however many receipts are equal.
+- That every key on the command line is run, or the command is refused.
+- That receipts a few cents out are paired by their place, and that a tax goes with its own pile's.
+- That of a receipt with a note that one pile has more often, only the extra ones can be blamed.
 - That `settle` does what a slow model of its rules does: where an entry goes, the order of the lines,
   their keys and notes, that a bare + or - keeps its amount, which lines are printed and marked, and
   that it's refused just when a line would jam or an entry that agreed would change.
@@ -244,9 +256,10 @@ On generated inputs, as well as examples:
 On examples:
 - That a pick that names no discrepancy is refused, and that `settle` leaves B's file byte for byte if
   there's nothing to change.
+- That after `all`, B has A's amounts even if A comes through a pipe and B is edited meanwhile.
 - That `--min` takes only an amount, and changes no exit code.
 - That each command passes its own files and options to the proved code.
-- The other annotations, such as "(was 55.00)", the exit codes, which unequal amounts are put side by
-  side, and the causes that are named.
+- The other annotations, such as "(was 55.00)", the exit codes, which other unequal amounts are put
+  side by side, and the causes that are named.
 - That a crash, a failing disk or two commands at once leave a whole tape and lose no saved entry.
 - That exit code 2 leaves the tape as it was, unless the error says that it may have changed.

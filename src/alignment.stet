@@ -277,6 +277,7 @@ fn free_calculations(partners: [Size?], side: Side) -> Set<Calculation> {
   found
 }
 
+// Pairs by the same keys, by slips and by gaps. Entries with a calculation in `left_out` stay free.
 fn Matching.guess(edit self, first: Side, second: Side, left_out: Set<Calculation> = Set()) {
   claim @extends(old self)
 
