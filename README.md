@@ -127,8 +127,9 @@ Each step pairs only what the steps above it have left, and `--min` has no effec
 3. **Amounts under 0.10 apart in the same place,** in the same or the opposite order, whatever slip
    another amount might fit. The same place is equally far along two stretches of the same length: the
    whole piles, or what lies between entries that agree. So a receipt that's a cent out can still be two
-   large rows if it has moved, or if its stretch has an omission. Beside an equal receipt, as in
-   `7.50+ 7.50+` and `7.50+ 7.51+`, it's a double entry and an omission.
+   large rows if it has moved, if its stretch has an omission, or if step 2 paired it with another
+   receipt's amount. Beside an equal receipt, as in `7.50+ 7.50+` and `7.50+ 7.51+`, it's a double entry
+   and an omission.
 4. **The same calculation,** such as `8%+`, whatever it came to. Two that are just below entries that
    are paired with each other come first, so a tax goes with its own pile's. The rest go by their order.
    A tax can still go with another pile's if the entry above it has no partner or several likely ones, or
