@@ -1,11 +1,5 @@
 # Notes
 
-## Open questions about the spec
-- Is a receipt that's a cent out "in the same place" when it's beside an equal receipt or an omission?
-  Its line may be the same, as in `3+ 7.50+ 7.50+ 9+` and `3+ 7.50+ 7.51+ 9+`, or in
-  `3+ 12.34+ 61.07+ 7+` and `3+ 12.35+ 7+`. But those two are in the first question in REVIEWS.md, where
-  you said that today's behavior stays. So I left them unpaired, as limits of the rule about 0.10.
-
 ## Rules that must always hold
 1. Every subtotal and total equals the entries above it, back to the last total, under the rounding
    switch then in force.
