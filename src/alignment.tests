@@ -1,15 +1,12 @@
 import random
-import ./tape
-import ./typing
+import ./samples { run_keys }
 
 // The line of the second tape that goes with each line of the first, or 0.
 fn aligned(first: Str, second: Str) -> List<Int> {
   partners(entries(first), entries(second)).map(partner => partner.map(at => at + 1) else 0)
 }
 
-fn entries(typed: Str) -> List<Entry> {
-  piles.merge(piles.split(tape.run(typing.read(typed)))).entries
-}
+fn entries(typed: Str) -> List<Entry> { piles.merge(piles.split(run_keys(typed))).entries }
 
 test "equal amounts are paired, in any order" {
   expect aligned("1+ 2+ 3+", "1+ 3+") == [1, 0, 2]

@@ -1,11 +1,11 @@
 import random
 import ./amount { Keyed }
 import ./rounding { Direction }
+import ./samples { run_keys }
 import ./slips
-import ./typing
 
 fn compare_typed(first: Str, second: Str) -> Comparison {
-  compare(tape.run(typing.read(first)), tape.run(typing.read(second)))
+  compare(run_keys(first), run_keys(second))
 }
 
 fn differences(comparison: Comparison) -> List<List<Money>> {
@@ -97,7 +97,7 @@ test "an extra receipt is the only discrepancy in a shuffled pile" (
 }
 
 fn receipt_amount(receipt: Receipt) -> Amount {
-  piles.split(tape.run(typing.read(receipt.keys)))[0].entries[0].amount
+  piles.split(run_keys(receipt.keys))[0].entries[0].amount
 }
 
 fn discrepancies(first: [Receipt], second: [Receipt]) -> List<Row> {

@@ -9,7 +9,7 @@ import shlex
 import sim
 import ./amount { Amount }
 import ./keys { Key }
-import ./samples { runnable }
+import ./samples { run_keys, runnable }
 
 const receipts = "10.00 +\n45.00 + # taxi\nS\n10% +\nT\n"
 
@@ -313,7 +313,7 @@ test "after any corrections, the tape is the one that keying it right would give
 
 fn figures_in(file: Str) -> List<Amount> {
   saved = read_file(file) else panic("the tape was written")
-  tape.run(typing.read(saved)).lines.filter_map(line => line.figure)
+  run_keys(saved).lines.filter_map(line => line.figure)
 }
 
 test "notes alone do what the line's key and those notes would, and change no figure" (

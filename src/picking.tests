@@ -1,13 +1,10 @@
 import ./amount { Money }
-import ./tape
-import ./typing
+import ./samples { run_keys }
 
 // Lines 1 and 3 agree. A2 with B2, A4, B5 and the rounding are discrepancies.
 fn picked_differences(typed: Str) -> List<Money> {
-  found = comparison.compare(
-    tape.run(typing.read("1.005+ 45+ 3+ 7+ 6+ T")),
-    tape.run(typing.read("1.005+ 54+ 3+ 6+ 20+ CUT T")),
-  )
+  found =
+    comparison.compare(run_keys("1.005+ 45+ 3+ 7+ 6+ T"), run_keys("1.005+ 54+ 3+ 6+ 20+ CUT T"))
   picks = read(typed.words().map(word => "{word}"), found)
   found.sections[0].rows.filter(row => is_picked(row, picks)).map(row => row.difference())
 }

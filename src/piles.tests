@@ -1,7 +1,6 @@
-import ./samples { runnable }
-import ./typing
+import ./samples { run_keys, runnable }
 
-fn piles_of(typed: Str) -> List<Pile> { split(tape.run(typing.read(typed))) }
+fn piles_of(typed: Str) -> List<Pile> { split(run_keys(typed)) }
 
 test "each total ends a pile, and what's left over is one too" {
   piles = piles_of("T 1+ 9M+ 2x2= S 3- T T UP .001+")

@@ -1,9 +1,9 @@
-import ./typing
+import ./samples { run_keys }
 
 // The settled tape's lines, by their numbers on B, or on A for those that are put in.
 fn layout(first_keys: Str, second_keys: Str, picks: [Pick] = [:every_one]) -> Text {
-  second = tape.run(typing.read(second_keys))
-  found = comparison.compare(tape.run(typing.read(first_keys)), second)
+  second = run_keys(second_keys)
+  found = comparison.compare(run_keys(first_keys), second)
   plan(found, Set.of(picks), second)
     .map(step => match step {
       :rerun(line) => "{line}"

@@ -1,8 +1,8 @@
 import ./amount { Money }
 import ./keys { Key }
-import ./samples { figure_in, runnable }
+import ./samples { figure_in, run_keys, runnable }
 
-fn printed(typed: Str) -> Text { print(run(typing.read(typed))).trim_suffix("\n") }
+fn printed(typed: Str) -> Text { print(run_keys(typed)).trim_suffix("\n") }
 
 test "a tape is numbered and annotated, and its points line up" {
   expect printed("# March\n1200+ #rent\n+ .125- S CUT D0 T 5+") == """

@@ -1,7 +1,6 @@
 import random
 import ./keys { Key }
-import ./samples { figure_in, runnable }
-import ./typing
+import ./samples { figure_in, run_keys, runnable }
 
 fn reported(
   first_keys: Str,
@@ -9,8 +8,8 @@ fn reported(
   shows_all: Bool = false,
   minimum: Keyed = 0,
 ) -> Text {
-  first = tape.run(typing.read(first_keys))
-  second = tape.run(typing.read(second_keys))
+  first = run_keys(first_keys)
+  second = run_keys(second_keys)
   print(
     comparison.compare(first, second),
     Named { name: "a", tape: first },

@@ -1,7 +1,11 @@
-// Helpers for tests that generate tapes, and read what's printed for them.
+// Helpers for tests that key or generate tapes, and read what's printed for them.
 import ./amount { Money }
 import ./keys { Key, Stroke }
 import ./machine { Machine }
+import ./tape { Tape }
+import ./typing
+
+pub fn run_keys(typed: Str) -> Tape { tape.run(typing.read(typed)) }
 
 // Leaves out each key that would jam the machine, since most long lists of generated keys have one.
 pub fn runnable(pressed: [Key]) -> List<Stroke> {

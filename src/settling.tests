@@ -1,9 +1,10 @@
+import ./samples { run_keys }
 import ./typing
 
 // The second tape's file once it's settled, with ; for each line's end.
 fn settled_keys(first_keys: Str, second_keys: Str, picks: [Pick] = [:every_one]) -> Text {
-  first = tape.run(typing.read(first_keys))
-  second = tape.run(typing.read(second_keys))
+  first = run_keys(first_keys)
+  second = run_keys(second_keys)
   settlement = settle(first, second, comparison.compare(first, second), Set.of(picks))
   settlement.tape.lines.map(line => typing.stroke_text(line.stroke)).join("; ")
 }

@@ -1,6 +1,6 @@
 import ./amount { Keyed }
 import ./keys { Key }
-import ./typing
+import ./samples { run_keys }
 
 fn plus(value: Keyed) -> Key { :post(:plain(value), :add) }
 fn minus(value: Keyed) -> Key { :post(:plain(value), :subtract) }
@@ -35,7 +35,7 @@ test "overflow stops the machine at its line" {
   expect figures([plus(999_999_999_999.995), :total]) fails Jam { fault: :result_overflow, .. }
 }
 
-fn typed(text: Str) -> List<Amount> { run(typing.read(text)).lines.filter_map(line => line.figure) }
+fn typed(text: Str) -> List<Amount> { run_keys(text).lines.filter_map(line => line.figure) }
 
 test "a result is rounded as it's worked out, and what's printed is what's added" {
   expect typed("10/3+ 10/3+ 10/3+ T") == [3.33, 3.33, 3.33, 9.99]
