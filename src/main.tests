@@ -9,6 +9,7 @@ import shlex
 import sim
 import ./amount { Amount }
 import ./keys { Key }
+import ./report { reported, week, week_again }
 import ./samples { run_keys, runnable }
 
 const receipts = "10.00 +\n45.00 + # taxi\nS\n10% +\nT\n"
@@ -421,9 +422,6 @@ test "piles that were added in another order agree as a whole" with scenarios {
   })
 }
 
-const week = "12.34+\n3+\n45+ # taxi\n8.20+\n19.95+\n7.50+\n61.07+ # inn\nT\n"
-const week_again = "12.35+\n3+\n54+\n8.20+\n19.94+\n7.50+\nT\n"
-
 fn compared(first: Str, second: Str, options: Str, exit_code: u8) -> Text {
   write_file("a", first)
   write_file("b", second)
@@ -433,138 +431,31 @@ fn compared(first: Str, second: Str, options: Str, exit_code: u8) -> Text {
   report.strip_suffix("\n") else panic("the last line is ended")
 }
 
-test "--min leaves out what's under it, and not what equals it" with scenarios {
+// report.tests says what each report is. This checks that the command asks for the right one.
+test "compare passes on its options, and exits with 1 for small discrepancies too" with scenarios {
+  (first, second) = each(
+    (week, week_again),
+    ("500.125+ 20+ 9.875+ T", "500.25+ 20+ 9.75+ T"),
+    ("10+ 4+ 0.03+ T 7+ 19.95+ T", "10.03+ 4+ T 7+ 199.50+ T"),
+    ("19.95+ 3+ 91.93+ T", "19.93+ 3+ 91.94+ T"),
+    ("1.005+ 2+ T", "CUT 1.005+ 2+ 0+ T"),
+  )
+  (shows_all, as_one_pile) = (each(false, true), each(false, true))
+  flags = "{if shows_all { "--all" } else { "" }} {if as_one_pile { "--whole" } else { "" }}"
+  minimums: List<(Text, Keyed)> = [
+    (".01", 0.01),
+    ("0.05", 0.05),
+    ("0.10", 0.1),
+    ("1", 1),
+    ("1000", 1000),
+  ]
   with_tool(() => {
-    expect compared(week, week_again, "--min 0.05", exit_code: 1) == """
-       Line    A     Line    B     B - A
-          3   45.00     3   54.00     +9.00  swapped digits # taxi
-          7   61.07                  -61.07  omitted from B # inn
-      Total  157.06        104.99    -52.07
-
-      4 discrepancies, for a difference of -52.07.
-      2 are under 0.05.
-      """
-    expect compared(week, week_again, "--min .01", exit_code: 1) == """
-       Line    A     Line    B     B - A
-          1   12.34     1   12.35     +0.01  different amounts
-          3   45.00     3   54.00     +9.00  swapped digits # taxi
-          5   19.95     5   19.94     -0.01  different amounts
-          7   61.07                  -61.07  omitted from B # inn
-      Total  157.06        104.99    -52.07
-
-      4 discrepancies, for a difference of -52.07.
-      """
-  })
-}
-
-test "with --all, --min only counts" with scenarios {
-  with_tool(() => {
-    expect compared(week, week_again, "--all --min 1000", exit_code: 1) == """
-       Line    A     Line    B     B - A
-          1   12.34     1   12.35     +0.01  different amounts
-          2    3.00     2    3.00
-          3   45.00     3   54.00     +9.00  swapped digits # taxi
-          4    8.20     4    8.20
-          5   19.95     5   19.94     -0.01  different amounts
-          6    7.50     6    7.50
-          7   61.07                  -61.07  omitted from B # inn
-      Total  157.06        104.99    -52.07
-
-      4 discrepancies, for a difference of -52.07.
-      4 are under 1,000.00.
-      """
-  })
-}
-
-test "under --min, the columns and the piles follow the rows that are left" with scenarios {
-  with_tool(() => {
-    expect compared(
-      "500.125+\n20+\n9.875+\nT\n",
-      "500.25+\n20+\n9.75+\nT\n",
-      "--min 1",
-      exit_code: 1,
-    ) == """
-       Line    A     Line    B     B - A
-      Total  530.00        530.00      0.00
-
-      2 discrepancies, for a difference of 0.00.
-      2 are under 1.00.
-      """
-    expect compared(
-      "10+\n4+\n0.03+\nT\n7+\n19.95+\nT\n",
-      "10.03+\n4+\nT\n7+\n199.50+\nT\n",
-      "--min 0.10",
-      exit_code: 1,
-    ) == """
-        Line   A     Line    B     B - A
-           6  19.95     5  199.50   +179.55  decimal point slipped 1 place
-      Pile 2  26.95        206.50   +179.55
-       Total  40.98        220.53   +179.55
-
-      3 discrepancies, for a difference of +179.55.
-      2 are under 0.10.
-      """
-  })
-}
-
-test "receipts that are a cent out are small, whatever slip another might fit" with scenarios {
-  with_tool(() => {
-    expect compared("19.95+ 3+ 91.93+ T", "19.93+ 3+ 91.94+ T", "--min 0.05", exit_code: 1) == """
-       Line    A     Line    B     B - A
-                                      -0.01  sum of the discrepancies under 0.05
-      Total  114.88        114.87     -0.01
-
-      2 discrepancies, for a difference of -0.01.
-      2 are under 0.05.
-      """
-    expect compared("5.25+ 10+ 20+ 6.25+ 30+ T", "5.26+ 10+ 20+ 6.26+ 30+ T", "", exit_code: 1)
-      == """
-         Line   A     Line   B     B - A
-            1   5.25     1   5.26     +0.01  different amounts
-            4   6.25     4   6.26     +0.01  different amounts
-        Total  71.50        71.52     +0.02
-
-        2 discrepancies, for a difference of +0.02.
-        """
-  })
-}
-
-test "receipts that are a cent out are paired in a pile that was turned over" with scenarios {
-  with_tool(() => {
-    expect compared("3+ 20+ 50+ 9+ T", "9+ 50.01+ 20.01+ 3+ T", "", exit_code: 1) == """
-       Line   A     Line   B     B - A
-          2  20.00     3  20.01     +0.01  different amounts
-          3  50.00     2  50.01     +0.01  different amounts
-      Total  82.00        82.02     +0.02
-
-      2 discrepancies, for a difference of +0.02.
-      """
-  })
-}
-
-test "a rounding row is never small" with scenarios {
-  with_tool(() => {
-    expect compared("1.005+\n2+\nT\n", "CUT\n1.005+\n2+\n0+\nT\n", "--min 0.05", exit_code: 1)
-      == """
-         Line   A      Line   B      B - A
-               +0.005        -0.005     -0.01  rounding of the total
-        Total   3.01          3.00      -0.01
-
-        2 discrepancies, for a difference of -0.01.
-        1 is under 0.05.
-        """
-  })
-}
-
-test "--min goes with --whole" with scenarios {
-  with_tool(() => {
-    expect compared("1+\n2+\nT\n3+\nT\n", "1+\nT\n2+\n3+\nT\n", "--min 5 --whole", exit_code: 0)
-      == """
-         Line  A     Line  B     B - A
-        Total  6.00        6.00      0.00
-
-        The tapes agree.
-        """
+    expect compared(first, second, flags, exit_code: 1)
+      == reported(first, second, shows_all, as_one_pile: as_one_pile)
+    for (typed, minimum) in minimums {
+      expect compared(first, second, "{flags} --min {typed}", exit_code: 1)
+        == reported(first, second, shows_all, minimum, as_one_pile)
+    }
   })
 }
 
@@ -572,6 +463,8 @@ test "--min changes no exit code, and 0 changes nothing" with scenarios {
   with_tool(() => {
     expect compared("1+", "1.01+ 0+", "--min 0", exit_code: 1)
       == compared("1+", "1.01+ 0+", "", exit_code: 1)
+    expect compared("1+ 2+ T 3+ T", "1+ T 2+ 3+ T", "--min 5 --whole", exit_code: 0)
+      == compared("1+ 2+ T 3+ T", "1+ T 2+ 3+ T", "--whole", exit_code: 0)
     expect compared("1+", "1.01+", "--min=1,000.005", exit_code: 1)
       .ends_with("\n1 discrepancy, for a difference of +0.01.\n1 is under 1,000.005.")
   })
@@ -681,15 +574,6 @@ test "a pile's tax goes with its own pile's" with scenarios {
       2   3.60  +  8% of 45 (was 4.32)
       3  48.60  T  total of 2 items (was 58.32)
       2 discrepancies, for a difference of -32.40.
-      """
-    expect compared("30+ 8%+ T 45+ 8%+ T", "30+ T 54+ 8%+ T", "--whole", exit_code: 1) == """
-       Line   A     Line   B     B - A
-          2   2.40                  -2.40  omitted from B
-          4  45.00     3  54.00     +9.00  swapped digits
-          5   3.60     4   4.32     +0.72  same keys, worked out from different figures or switches
-      Total  81.00        88.32     +7.32
-
-      3 discrepancies, for a difference of +7.32.
       """
   })
 }

@@ -2,16 +2,18 @@ import random
 import ./keys { Key }
 import ./samples { figure_in, run_keys, runnable }
 
-fn reported(
+// The report, without the names at its top.
+pub fn reported(
   first_keys: Str,
   second_keys: Str,
   shows_all: Bool = false,
   minimum: Keyed = 0,
+  as_one_pile: Bool = false,
 ) -> Text {
   first = run_keys(first_keys)
   second = run_keys(second_keys)
   print(
-    comparison.compare(first, second),
+    comparison.compare(first, second, as_one_pile),
     Named { name: "a", tape: first },
     Named { name: "b", tape: second },
     shows_all,
@@ -122,7 +124,130 @@ test "a second + after a carry is an entry" {
     """
 }
 
+test "receipts that are a cent out are paired in a pile that was turned over" {
+  expect reported("3+ 20+ 50+ 9+ T", "9+ 50.01+ 20.01+ 3+ T") == """
+     Line   A     Line   B     B - A
+        2  20.00     3  20.01     +0.01  different amounts
+        3  50.00     2  50.01     +0.01  different amounts
+    Total  82.00        82.02     +0.02
+
+    2 discrepancies, for a difference of +0.02.
+    """
+}
+
+test "a pile's tax is listed beside its own pile's" {
+  expect reported("30+ 8%+ T 45+ 8%+ T", "30+ T 54+ 8%+ T", as_one_pile: true) == """
+     Line   A     Line   B     B - A
+        2   2.40                  -2.40  omitted from B
+        4  45.00     3  54.00     +9.00  swapped digits
+        5   3.60     4   4.32     +0.72  same keys, worked out from different figures or switches
+    Total  81.00        88.32     +7.32
+
+    3 discrepancies, for a difference of +7.32.
+    """
+}
+
 test "empty tapes agree" { expect reported("", "T").ends_with("The tapes agree.") }
+
+pub const week = "12.34+\n3+\n45+ # taxi\n8.20+\n19.95+\n7.50+\n61.07+ # inn\nT\n"
+pub const week_again = "12.35+\n3+\n54+\n8.20+\n19.94+\n7.50+\nT\n"
+
+test "--min leaves out what's under it, and not what equals it" {
+  expect reported(week, week_again, minimum: 0.05) == """
+     Line    A     Line    B     B - A
+        3   45.00     3   54.00     +9.00  swapped digits # taxi
+        7   61.07                  -61.07  omitted from B # inn
+    Total  157.06        104.99    -52.07
+
+    4 discrepancies, for a difference of -52.07.
+    2 are under 0.05.
+    """
+  expect reported(week, week_again, minimum: 0.01) == """
+     Line    A     Line    B     B - A
+        1   12.34     1   12.35     +0.01  different amounts
+        3   45.00     3   54.00     +9.00  swapped digits # taxi
+        5   19.95     5   19.94     -0.01  different amounts
+        7   61.07                  -61.07  omitted from B # inn
+    Total  157.06        104.99    -52.07
+
+    4 discrepancies, for a difference of -52.07.
+    """
+}
+
+test "with --all, --min only counts" {
+  expect reported(week, week_again, shows_all: true, minimum: 1000) == """
+     Line    A     Line    B     B - A
+        1   12.34     1   12.35     +0.01  different amounts
+        2    3.00     2    3.00
+        3   45.00     3   54.00     +9.00  swapped digits # taxi
+        4    8.20     4    8.20
+        5   19.95     5   19.94     -0.01  different amounts
+        6    7.50     6    7.50
+        7   61.07                  -61.07  omitted from B # inn
+    Total  157.06        104.99    -52.07
+
+    4 discrepancies, for a difference of -52.07.
+    4 are under 1,000.00.
+    """
+}
+
+test "under --min, the columns and the piles follow the rows that are left" {
+  expect reported("500.125+ 20+ 9.875+ T", "500.25+ 20+ 9.75+ T", minimum: 1) == """
+     Line    A     Line    B     B - A
+    Total  530.00        530.00      0.00
+
+    2 discrepancies, for a difference of 0.00.
+    2 are under 1.00.
+    """
+  expect reported("10+ 4+ 0.03+ T 7+ 19.95+ T", "10.03+ 4+ T 7+ 199.50+ T", minimum: 0.10) == """
+      Line   A     Line    B     B - A
+         6  19.95     5  199.50   +179.55  decimal point slipped 1 place
+    Pile 2  26.95        206.50   +179.55
+     Total  40.98        220.53   +179.55
+
+    3 discrepancies, for a difference of +179.55.
+    2 are under 0.10.
+    """
+}
+
+test "receipts that are a cent out are small, whatever slip another might fit" {
+  expect reported("19.95+ 3+ 91.93+ T", "19.93+ 3+ 91.94+ T", minimum: 0.05) == """
+     Line    A     Line    B     B - A
+                                    -0.01  sum of the discrepancies under 0.05
+    Total  114.88        114.87     -0.01
+
+    2 discrepancies, for a difference of -0.01.
+    2 are under 0.05.
+    """
+  expect reported("5.25+ 10+ 20+ 6.25+ 30+ T", "5.26+ 10+ 20+ 6.26+ 30+ T") == """
+     Line   A     Line   B     B - A
+        1   5.25     1   5.26     +0.01  different amounts
+        4   6.25     4   6.26     +0.01  different amounts
+    Total  71.50        71.52     +0.02
+
+    2 discrepancies, for a difference of +0.02.
+    """
+}
+
+test "a rounding row is never small" {
+  expect reported("1.005+ 2+ T", "CUT 1.005+ 2+ 0+ T", minimum: 0.05) == """
+     Line   A      Line   B      B - A
+           +0.005        -0.005     -0.01  rounding of the total
+    Total   3.01          3.00      -0.01
+
+    2 discrepancies, for a difference of -0.01.
+    1 is under 0.05.
+    """
+}
+
+test "--min goes with --whole" {
+  expect reported("1+ 2+ T 3+ T", "1+ T 2+ 3+ T", minimum: 5, as_one_pile: true) == """
+     Line  A     Line  B     B - A
+    Total  6.00        6.00      0.00
+
+    The tapes agree.
+    """
+}
 
 test "small discrepancies that don't cancel out are summed in one row" {
   expect reported("12.34+ 45+ 19.95+ 7+", "12.35+ 54+ 19.99+ 6.95+", minimum: 0.05) == """
