@@ -1,25 +1,32 @@
 // These tests run the real main on a simulated machine.
 import server/scenarios {
-  CommandResult, check_all_or_nothing, check_concurrent, main_host, read_file, remove_file,
-  run_command, start_command, write_file,
+  CommandResult, main_host, read_file, remove_file, run_command, start_command, write_file,
 }
 
 import random
 import shlex
-import sim
 import ./amount { Amount }
 import ./keys { Key }
 import ./report { reported, week, week_again }
 import ./samples { run_keys, runnable }
 
-const receipts = "10.00 +\n45.00 + # taxi\nS\n10% +\nT\n"
+// What the file a holds when a scene starts.
+pub const receipts = "10.00 +\n45.00 + # taxi\nS\n10% +\nT\n"
 
-fn with_tool(scene: fn()) {
-  scenarios.run(main, autostart: false, files: [("a", receipts)], scene)
+pub fn with_files(files: [(Str, [u8])], scene: fn()) {
+  scenarios.run(main, autostart: false, files: files, scene)
 }
 
-fn refused(message: Str) -> CommandResult {
+pub fn with_tool(scene: fn()) { with_files([("a", receipts)], scene) }
+
+pub fn refused(message: Str) -> CommandResult {
   CommandResult { exit_code: 2, stderr: "tape: {message}\n" }
+}
+
+pub fn file_names() -> List<Text> {
+  var names = List<Text>()
+  main_host().edit_disk(disk => names = disk.files.keys().sorted())
+  names
 }
 
 test "keys come from the command line, or else from standard input" with scenarios {
@@ -339,12 +346,6 @@ test "notes alone do what the line's key and those notes would, and change no fi
   })
 }
 
-fn file_names() -> List<Text> {
-  var names = List<Text>()
-  main_host().edit_disk(disk => names = disk.files.keys().sorted())
-  names
-}
-
 test "whatever is keyed in place of the file name, add says so and leaves no file" (
   first: Typed,
   second: Typed?,
@@ -653,104 +654,5 @@ test "a settlement that's refused says why, and saves nothing" with scenarios {
     too_large = "overflow: a tape's total needs more than 12 digits before the point"
     expect_unsettled("1+", "999999999999+ T 1+ T", "all", too_large)
     expect_unsettled("1+ T 999999999998+ T", "999999999998+ T 1+ T", "A3", too_large)
-  })
-}
-
-table Concurrent | arguments: Str {
-  add_one        | "add a 1+"
-  add_total      | "add a 2+ T"
-  show           | "show a"
-  correct        | "correct a 1 3+"
-  insert         | "insert a 2 4+"
-  remove         | "remove a 1"
-}
-
-test "two commands at once act as if one ran after the other" (
-  first: Concurrent,
-  second: Concurrent,
-) with scenarios {
-  with_tool(() => check_concurrent(first.arguments, second.arguments))
-}
-
-// In the first, a is changed. In the second it's only read, and in the last it's both tapes.
-test "settling and another command at once act as if one ran after the other" with scenarios {
-  settling_command = each("settle b a all", "settle a b all", "settle a a all")
-  other = each("add a 1+", "remove a 1", "settle b a B2")
-
-  // These two save different files, and so don't take turns. The next test has them.
-  if settling_command == "settle a b all" and other == "settle b a B2" { return }
-  with_two_tapes(() => {
-    if each(false, true) {
-      check_concurrent(settling_command, other)
-    } else {
-      check_concurrent(other, settling_command)
-    }
-  })
-}
-
-test "settled both ways at once, each tape follows the other as it found it" with scenarios {
-  (first, second) = ("45.00 +\n", "54.00 +\n")
-  scenarios.run(main, autostart: false, files: [("a", first), ("b", second)], () => {
-    simulate(only: [], () => {
-      forward = start_command("settle a b all")
-      backward = start_command("settle b a all")
-      expect forward.wait_for_exit(1h) == 0 and backward.wait_for_exit(1h) == 0
-    })
-
-    expect [(first, first), (second, second), (second, first)].any(
-      ((a, b)) => read_file("a") == a and read_file("b") == b
-    )
-  })
-}
-
-test "whenever a tape is edited by hand, settling it with itself changes nothing" with scenarios {
-  with_tool(() => {
-    operation = each(1..=60)
-    (outcome, edited) = sim.pause_at_file_operation(
-      operation,
-      1m,
-      () => run_command("settle ./a a all"),
-      _ => write_file("a", receipts + "7+\n"),
-    )
-
-    if operation == 60 { expect edited is none }  // So no operation was left out.
-    expect outcome == CommandResult { stdout: "The tapes agree.\n" }
-    expect read_file("a") == receipts + if edited is none { "" } else { "7+\n" }
-  })
-}
-
-fn with_two_tapes(scene: fn()) {
-  scenarios.run(main, autostart: false, files: [("a", receipts), ("b", "10+ 54+ 7+ T")], scene)
-}
-
-const saving_commands: List<Text> = [
-  "add a 1+ 2+", "add new 1+", "correct a 1 3+", "insert a 2 4+", "remove a 1", "settle b a all",
-]
-
-test "whatever fails, the tape is the old one or the new one" with scenarios {
-  command = each(saving_commands)
-  with_two_tapes(() => check_all_or_nothing(command))
-}
-
-test "whatever fails, an error with no warning means that nothing changed" with scenarios {
-  command = each(saving_commands)
-  with_two_tapes(() => {
-    var outcome = CommandResult {}
-    simulate(() => outcome = run_command(command))
-    if outcome.exit_code == 2 and not outcome.stderr.contains("may have changed") {
-      expect read_file("a") == receipts and read_file("new") is none
-    }
-  })
-}
-
-test "a save that fails after the tape has changed says so" with scenarios {
-  with_tool(() => {
-    // The new file is synced and renamed, and then its folder can't be synced.
-    main_host().edit_disk(disk => disk.syncs_before_failure = 1)
-    outcome = run_command("add a 1+")
-    expect read_file("a") == receipts + "1.00 +\n"
-    expect outcome == refused(
-      `"a": the system reported an error. The tape may have changed, so show it before you try again`
-    )
   })
 }
