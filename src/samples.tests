@@ -18,6 +18,24 @@ pub fn runnable(pressed: [Key]) -> List<Stroke> {
   strokes
 }
 
+pub table Note | typed: Str {
+  blank        | ""
+  taxi         | " # taxi"
+  like_keys    | " # 5+ #2 T"
+}
+
+pub data Typed { key: Key, note: Note = :blank }
+pub type Few<T> = List<T> where it.size <= 8
+
+pub fn keyed_in(lines: [Typed]) -> Text {
+  lines
+    .map(line => {
+      note = if line.key is :non_add and line.note is :blank { "#" } else { line.note.typed }
+      "{typing.key_text(line.key)}{note}\n"
+    })
+    .join("")
+}
+
 // Reads a printed figure without the program's own reader.
 pub fn figure_in(printed: Str) -> Money {
   Money.read(printed.replace(",", "").trim_prefix("+")) else panic("{printed} isn't a figure")
