@@ -38,6 +38,36 @@ test "keys come from the command line, or else from standard input" with scenari
   })
 }
 
+test "each kind of key is printed with its annotation" with scenarios {
+  with_tool(() => {
+    expect run_command("run 3x4.25+ 19.99+ 2.50- S 10%- T") == CommandResult {
+      stdout: """
+        1  12.75  +  3 x 4.25
+        2  19.99  +
+        3   2.50  -
+        4  30.24  S  subtotal of 3 items
+        5   3.02  -  10% of 30.24, rounded from 3.024
+        6  27.22  T  total of 4 items
+
+        """,
+    }
+
+    expect run_command("run", input: "1.125+ S even S\nM+ .12M- MR T\n") == CommandResult {
+      stdout: """
+        1  1.125  +
+        2  1.13   S     subtotal of 1 item, rounded from 1.125
+        3         EVEN  round to the nearest, halves to even
+        4  1.12   S     subtotal of 1 item, rounded from 1.125
+        5  1.12   M+    the figure above
+        6  0.12   M-
+        7  1.00   MR    memory
+        8  1.12   T     total of 1 item, rounded from 1.125
+
+        """,
+    }
+  })
+}
+
 test "a mistake or an overflow prints no tape" with scenarios {
   with_tool(() => {
     expect run_command("run 1+ 2") == refused(`"2" needs + or - after it`)

@@ -26,6 +26,45 @@ test "a correction reruns what follows, and marks what changed" with scenarios {
   })
 }
 
+test "each correction works on the tape that the last one saved" with scenarios {
+  with_tool(() => {
+    write_file("a", "10+\n45+ # taxi\n10%+\nT\n")
+    expect run_command("insert a 2 20+ '#lunch'") == CommandResult {
+      stdout: """
+        2  20.00  +  # lunch
+        3  45.00  +  # taxi
+        4   7.50  +  10% of 75 (was 5.50)
+        5  82.50  T  total of 4 items (was 60.50)
+
+        """,
+    }
+
+    expect run_command("remove a 1") == CommandResult {
+      stdout: """
+        Line 1 was: 10.00 +
+        1  20.00  +  # lunch
+        2  45.00  +  # taxi
+        3   6.50  +  10% of 65 (was 7.50)
+        4  71.50  T  total of 3 items (was 82.50)
+
+        """,
+    }
+
+    expect run_command("correct a 1 999999999999+") == refused(
+      "not saved: a stops at line 2 (45.00 +): overflow: the sum needs more than 12 digits before the point"
+    )
+    expect run_command("show a") == CommandResult {
+      stdout: """
+        1  20.00  +  # lunch
+        2  45.00  +  # taxi
+        3   6.50  +  10% of 65
+        4  71.50  T  total of 3 items
+
+        """,
+    }
+  })
+}
+
 test "correcting a line to just a note keeps its receipt" with scenarios {
   with_tool(() => {
     write_file("n", "12.34 +\n45.00 + # old\n8.20 +\nT\n")

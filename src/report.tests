@@ -43,6 +43,17 @@ test "each kind of discrepancy is named" {
     """
 }
 
+test "a row has both tapes' notes, and one that they share only once" {
+  expect reported("3+ 45+ # taxi\n9+ 6- # refund\nT", "3+ 54+ # cab\n9+ 6+ # refund\nT") == """
+     Line   A     Line   B     B - A
+        2  45.00     2  54.00     +9.00  swapped digits # taxi # cab
+        4  -6.00     4   6.00    +12.00  wrong sign # refund
+    Total  51.00        72.00    +21.00
+
+    2 discrepancies, for a difference of +21.00.
+    """
+}
+
 test "piles are totaled one by one, and entries that agree are shown on request" {
   expect reported("1+ 2+ T 3.004+ T", "1+ T 2+ 3.004+ UP T", shows_all: true) == """
       Line   A      Line   B      B - A
@@ -132,6 +143,18 @@ test "receipts that are a cent out are paired in a pile that was turned over" {
     Total  82.00        82.02     +0.02
 
     2 discrepancies, for a difference of +0.02.
+    """
+}
+
+test "a receipt that's a cent out beside an omission is two rows" {
+  expect reported("3+ 12.34+ 61.07+ 7+ T", "3+ 12.35+ 7+ T") == """
+     Line   A     Line   B     B - A
+                     2  12.35    +12.35  omitted from A
+        2  12.34                 -12.34  omitted from B
+        3  61.07                 -61.07  omitted from B
+    Total  83.41        22.35    -61.06
+
+    3 discrepancies, for a difference of -61.06.
     """
 }
 
