@@ -8,7 +8,7 @@ import ./correction { Correction }
 import ./keys { Stroke }
 import ./picking
 import ./printer
-import ./report { Named }
+import ./report
 import ./settling { Obstacle }
 import ./tape { Tape }
 import ./typing
@@ -175,13 +175,7 @@ fn compare(first_file: cli.File, second_file: cli.File, options: CompareOptions)
   second = if is_one_file { copy first } else { load(second_file) }
   found = compare_tapes(first, second, options.whole)
   Outcome {
-    printed: report.print(
-      found,
-      Named { name: first_file.text(), tape: first },
-      Named { name: second_file.text(), tape: second },
-      options.all,
-      minimum,
-    ),
+    printed: report.print(found, first_file.text(), second_file.text(), options.all, minimum),
     exit_code: if found.discrepancy_count() == 0 { 0 } else { 1 },
   }
 }
@@ -206,7 +200,7 @@ fn settle(first_file: cli.File, file: cli.File, words: [Text], options: SettleOp
       }
     }
 
-    settlement = settling.settle(first, second, found, picks) catch obstacle {
+    settlement = settling.settle(second, found, picks) catch obstacle {
       fail Refusal { message: "not saved: {file.text()} {obstacle_text(obstacle)}" }
     }
 

@@ -1,12 +1,14 @@
 // Divides a tape into the piles of entries that its totals add up.
 import ./amount { Amount, Money, fits }
-import ./keys { Key }
+import ./keys { Key, Stroke }
 import ./model { units_of }
 import ./rounding { is_rounded, rounded }
 import ./tape { Line, Tape, entries_since_total, last_figure, switch_after }
 
 // `amount` is negative if it was subtracted.
 pub data Entry { line: Int, key: Key, amount: Amount, note: Text }
+
+pub fn Entry.stroke(self) -> Stroke { Stroke { key: @key, note: @note } }
 
 // Entries with the same amount and the same written note stand for the same receipt.
 pub data NotedReceipt { amount: Amount, note: Text }
@@ -103,11 +105,11 @@ fn ends_with_total(lines: [Line]) -> Bool {
 }
 
 // An entry and a pile as a reader finds them on the tape, in millionths.
-pub spec data SeenEntry { line: Int, units: Int, note: Text }
+pub spec data SeenEntry { line: Int, stroke: Stroke, units: Int }
 pub spec data SeenPile { entries: [SeenEntry], rounding: Int, total: Int }
 
 pub spec fn Entry.seen(self) -> SeenEntry {
-  SeenEntry { line: @line, units: @amount.units, note: @note }
+  SeenEntry { line: @line, stroke: Stroke { key: @key, note: @note }, units: @amount.units }
 }
 
 pub spec fn Pile.seen(self) -> SeenPile {
@@ -149,9 +151,9 @@ spec fn last_entries(lines: [Line]) -> [SeenEntry] {
   match (last.stroke.key, last.figure) {
     _ if is_carry(last, above) => earlier
     (:post(_, :add), some(figure)) =>
-      earlier + [SeenEntry { line: lines.size, units: figure.units, note: last.stroke.note }]
+      earlier + [SeenEntry { line: lines.size, stroke: last.stroke, units: figure.units }]
     (:post(_, :subtract), some(figure)) =>
-      earlier + [SeenEntry { line: lines.size, units: -figure.units, note: last.stroke.note }]
+      earlier + [SeenEntry { line: lines.size, stroke: last.stroke, units: -figure.units }]
     else => earlier
   }
 }
@@ -173,6 +175,15 @@ pub proof fn piles_have_each_entry(units: Int, lines: [Line]) {
     == times_entered(units, lines)
 
   if lines.size > 0 { piles_have_each_entry(units, lines[..lines.size - 1]) }
+}
+
+// An entry's keys and note are those of its line, so nothing needs to look them up there.
+pub proof fn entries_have_their_strokes(lines: [Line]) {
+  claim every pile in piles_on(lines) {
+    every entry in pile.entries { lines.get(entry.line - 1)?.stroke == entry.stroke }
+  }
+
+  if lines.size > 0 { entries_have_their_strokes(lines[..lines.size - 1]) }
 }
 
 pub spec fn is_merged(whole: SeenPile, piles: [SeenPile]) -> Bool {

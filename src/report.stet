@@ -5,16 +5,13 @@ import ./amount { Amount, Keyed, Money }
 import ./comparison { Comparison, Row, Section }
 import ./piles { Entry }
 import ./slips
-import ./tape { Tape }
-
-pub data Named { name: Str, tape: read Tape }
 
 // Lists the discrepancies and any rounding, and with `shows_all` the entries that agree too.
 // Without it, the discrepancies under `minimum` have no rows of their own.
 pub fn print(
   comparison: Comparison,
-  first: Named,
-  second: Named,
+  first_name: Str,
+  second_name: Str,
   shows_all: Bool,
   minimum: Keyed = 0,
 ) -> Text {
@@ -24,7 +21,7 @@ pub fn print(
     paired = paired_lines(section)
     listed = listed_rows(section, shows_all, shown_from)
     for row in listed {
-      remark = "{cause(row, section, paired)} {notes(row, first.tape, second.tape)}".trim()
+      remark = "{cause(row, section, paired)} {notes(row)}".trim()
       table.push(figures(row) + [remark])
     }
 
@@ -43,7 +40,7 @@ pub fn print(
   table.push(totals("Total", comparison.first_total, comparison.second_total))
   for column in [1, 3, 4] { amount.align_points(edit table, column) }
   names =
-    "A: {printf.replace_control_chars(first.name)}\nB: {printf.replace_control_chars(second.name)}"
+    "A: {printf.replace_control_chars(first_name)}\nB: {printf.replace_control_chars(second_name)}"
   padded = unicode.format_table(table, [:right, :right, :right, :right, :right])
   lines = padded.lines().map(line => line.trim_end()).join("\n")
   "{names}\n\n{lines}\n\n{verdict(comparison)}\n{small_count_line(comparison, minimum)}"
@@ -193,15 +190,9 @@ fn paired_lines(section: Section) -> PairedLines {
   paired
 }
 
-fn notes(row: Row, first: Tape, second: Tape) -> Text {
+fn notes(row: Row) -> Text {
   var found = List<Text>()
-  if row is :pair(entry, _) | :only_first(entry) {
-    found.push(first.lines[entry.line - 1].stroke.note)
-  }
-
-  if row is :pair(_, entry) | :only_second(entry) {
-    found.push_unique(second.lines[entry.line - 1].stroke.note)
-  }
-
+  if row is :pair(entry, _) | :only_first(entry) { found.push(entry.note) }
+  if row is :pair(_, entry) | :only_second(entry) { found.push_unique(entry.note) }
   found.filter(note => not note.is_empty()).map(note => "# {note}").join(" ")
 }

@@ -1,6 +1,7 @@
 import random
 import ./keys { Key }
 import ./samples { figure_in, run_keys, runnable }
+import ./tape { Tape }
 
 // The report, without the names at its top.
 pub fn reported(
@@ -10,17 +11,8 @@ pub fn reported(
   minimum: Keyed = 0,
   as_one_pile: Bool = false,
 ) -> Text {
-  first = run_keys(first_keys)
-  second = run_keys(second_keys)
-  print(
-    comparison.compare(first, second, as_one_pile),
-    Named { name: "a", tape: first },
-    Named { name: "b", tape: second },
-    shows_all,
-    minimum,
-  )
-    .trim_prefix("A: a\nB: b\n\n")
-    .trim_suffix("\n")
+  found = comparison.compare(run_keys(first_keys), run_keys(second_keys), as_one_pile)
+  print(found, "a", "b", shows_all, minimum).trim_prefix("A: a\nB: b\n\n").trim_suffix("\n")
 }
 
 test "each kind of discrepancy is named" {
@@ -432,8 +424,7 @@ test "the printed B - A column adds up to the printed difference" (
   // It's proved that only an overflow is refused.
   found = comparison.compare(first, second, as_one_pile) catch _ { return }
   shows_all = each(false, true)
-  printed =
-    print(found, Named { name: "a", tape: first }, Named { name: "b", tape: second }, shows_all)
+  printed = print(found, "a", "b", shows_all)
   rows = printed_rows(printed)
   var in_pile: Money = 0, in_all: Money = 0, count = 0
   var first_entries = List<(Int, Money)>(), second_entries = List<(Int, Money)>()
@@ -501,8 +492,7 @@ test "a minimum takes just the small rows out of a report, which still adds up" 
   second = tape_of(piles, :second)
   found = comparison.compare(first, second, each(false, true)) catch _ { return }
   shows_all = each(false, true)
-  (a, b) = (Named { name: "a", tape: first }, Named { name: "b", tape: second })
-  full = print(found, a, b, shows_all)
+  full = print(found, "a", "b", shows_all)
   rows = worded_rows(full)
 
   // Try the size of one of the rows, and just over it, too.
@@ -541,7 +531,7 @@ test "a minimum takes just the small rows out of a report, which still adds up" 
       else => "{count.with_commas()} are under {shown}.\n"
     }
 
-    printed = print(found, a, b, shows_all, least)
+    printed = print(found, "a", "b", shows_all, least)
     expect printed.ends_with("\n\n{full.lines()[full.lines().size - 1]}\n{last_line}")
     kept = worded_rows(printed.trim_suffix(last_line))
     expect kept.map(((_, words)) => words) == expected

@@ -18,7 +18,7 @@ pub proof fn all_leaves_the_same_amounts(
 ) {
   claim if picks.has(:every_one)
       and comparison.compare(first, second, as_one_pile) returns found
-      and settling.settle(first, second, found, picks) returns settlement {
+      and settling.settle(second, found, picks) returns settlement {
     times_entered(value.units, settlement.tape.lines) == times_entered(value.units, first.lines)
   }
 

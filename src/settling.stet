@@ -17,8 +17,8 @@ pub data Settlement { tape: Tape, origins: List<Origin> }
 
 pub type Obstacle = jams(Origin, Key, Fault) | changes_agreed(Entry)
 
-// `found` is the comparison of these two tapes. Fails with an Obstacle.
-pub fn settle(first: Tape, second: Tape, found: Comparison, picks: Set<Pick>) -> Settlement {
+// `found` is the comparison of the first tape with `second`. Fails with an Obstacle.
+pub fn settle(second: Tape, found: Comparison, picks: Set<Pick>) -> Settlement {
   // An entry that agreed keeps its amount, and a plain amount that wasn't picked keeps its line.
   claim if succeeds {
     every section in found.sections {
@@ -33,9 +33,7 @@ pub fn settle(first: Tape, second: Tape, found: Comparison, picks: Set<Pick>) ->
   claim if succeeds {
     every section in found.sections {
       every row in section.rows {
-        if row.second() is some(entry) and not is_named(row, picks) {
-          result.keeps_stroke(entry.line, second)
-        }
+        if row.second() is some(entry) and not is_named(row, picks) { result.keeps_stroke(entry) }
       }
     }
   }
@@ -47,7 +45,7 @@ pub fn settle(first: Tape, second: Tape, found: Comparison, picks: Set<Pick>) ->
     }
   }
 
-  key_in(planning.plan(found, picks, second), first, second)
+  key_in(planning.plan(found, picks, second), second)
 }
 
 spec fn Settlement.keeps_amount(self, entry: Entry) -> Bool {
@@ -58,41 +56,34 @@ spec fn Settlement.keeps_amount(self, entry: Entry) -> Bool {
   }
 }
 
-// Unless it was a bare + or -, that line of the earlier tape still has its keys and its note.
-spec fn Settlement.keeps_stroke(self, number: Int, earlier: Tape) -> Bool {
+// Unless it was a bare + or -, the entry's line still has its keys and its note.
+spec fn Settlement.keeps_stroke(self, entry: Entry) -> Bool {
   any at, line in @tape.lines {
-    @origins.get(at) is some(origin) and is_unchanged(line, origin, number, earlier)
+    @origins.get(at) is some(origin) and is_unchanged(line, origin, entry)
   }
 }
 
-spec fn is_unchanged(line: Line, origin: Origin, number: Int, earlier: Tape) -> Bool {
-  earlier.lines.get(number - 1) is some(was)
-    and (was.stroke.key is :post(:plain(none), _)
-      or (origin is :kept(source) and source == number and line.stroke == was.stroke))
+spec fn is_unchanged(line: Line, origin: Origin, entry: Entry) -> Bool {
+  entry.key is :post(:plain(none), _)
+    or (origin == :kept(entry.line) and line.stroke == entry.seen().stroke)
 }
 
-spec fn carries_out(step: Step, line: Line, above: [Line], origin: Origin, second: Tape) -> Bool {
+spec fn carries_out(step: Step, line: Line, above: [Line], origin: Origin) -> Bool {
   match step {
-    :agreed(entry) => is_unchanged(line, origin, entry.line, second)
+    :agreed(entry) => is_unchanged(line, origin, entry)
       and (origin == :kept(entry.line) or origin == :rewritten(entry.line))
       and entry_units(line, above) == entry.amount.units
-    :unpicked(entry) => is_unchanged(line, origin, entry.line, second)
+    :unpicked(entry) => is_unchanged(line, origin, entry)
     else => true
   }
 }
 
-fn key_in(steps: [Step], first: Tape, second: Tape) -> Settlement {
+fn key_in(steps: [Step], second: Tape) -> Settlement {
   claim if succeeds {
     result.tape.lines.size == steps.size
       and result.origins.size == steps.size
       and every at, step in steps {
-        carries_out(
-          step,
-          result.tape.lines[at],
-          result.tape.lines[..at],
-          result.origins[at],
-          second,
-        )
+        carries_out(step, result.tape.lines[at], result.tape.lines[..at], result.origins[at])
       }
   }
 
@@ -107,7 +98,7 @@ fn key_in(steps: [Step], first: Tape, second: Tape) -> Settlement {
   for at, step in steps {
     invariant settled.lines.size == at and origins.size == at
     invariant every done in 0..at {
-      carries_out(steps[done], settled.lines[done], settled.lines[..done], origins[done], second)
+      carries_out(steps[done], settled.lines[done], settled.lines[..done], origins[done])
     }
 
     invariant if is_all_due {
@@ -116,7 +107,7 @@ fn key_in(steps: [Step], first: Tape, second: Tape) -> Settlement {
       }
     }
 
-    (stroke, origin) = choose(step, first, second, settled)
+    (stroke, origin) = choose(step, second, settled)
     key = stroke.key
     settled.press(stroke) catch jam { fail Obstacle.jams(origin, key, jam.fault) }
     value = entered(settled.lines[at], settled.lines[..at])
@@ -132,7 +123,7 @@ fn key_in(steps: [Step], first: Tape, second: Tape) -> Settlement {
 }
 
 // What to key for a step, below the lines that have been settled.
-fn choose(step: Step, first: Tape, second: Tape, settled: Tape) -> (Stroke, Origin) {
+fn choose(step: Step, second: Tape, settled: Tape) -> (Stroke, Origin) {
   claim if step is :follow(wanted, _) | :put_in(wanted, _) {
     makes(result.0.key, wanted.amount, settled)
   }
@@ -140,22 +131,22 @@ fn choose(step: Step, first: Tape, second: Tape, settled: Tape) -> (Stroke, Orig
   match step {
     :rerun(line) => (second.lines[line - 1].stroke, :kept(line))
     :agreed(entry) | :unpicked(entry) => {
-      stroke = second.lines[entry.line - 1].stroke
-      if repeats_entry(entry.line - 1, second.lines)
-          and would_enter(stroke.key, settled) != entry.amount {
-        (Stroke { ..stroke, key: plain_key(entry.amount) }, :rewritten(entry.line))
+      if repeats_entry(entry, second.lines) and would_enter(entry.key, settled) != entry.amount {
+        (Stroke { key: plain_key(entry.amount), note: entry.note }, :rewritten(entry.line))
       } else {
-        (stroke, :kept(entry.line))
+        (entry.stroke(), :kept(entry.line))
       }
     }
     :follow(wanted, entry) => {
-      stroke = second.lines[entry.line - 1].stroke
-      if would_enter(stroke.key, settled) == wanted.amount { return (stroke, :kept(entry.line)) }
-      var replacement = copied(wanted, first, settled)
-      if not stroke.note.is_empty() { replacement.note = stroke.note }
+      if would_enter(entry.key, settled) == wanted.amount {
+        return (entry.stroke(), :kept(entry.line))
+      }
+
+      var replacement = copied(wanted, settled)
+      if not entry.note.is_empty() { replacement.note = entry.note }
       (replacement, :from_first(wanted.line))
     }
-    :put_in(wanted, _) => (copied(wanted, first, settled), :from_first(wanted.line))
+    :put_in(wanted, _) => (copied(wanted, settled), :from_first(wanted.line))
   }
 }
 
@@ -170,10 +161,9 @@ spec fn makes(key: Key, value: Amount, settled: Tape) -> Bool {
 }
 
 // An entry of the first tape, with its own keys if they come to the same amount here.
-fn copied(entry: Entry, first: Tape, settled: Tape) -> Stroke {
-  stroke = first.lines[entry.line - 1].stroke
-  if would_enter(stroke.key, settled) == entry.amount { return stroke }
-  Stroke { ..stroke, key: plain_key(entry.amount) }
+fn copied(entry: Entry, settled: Tape) -> Stroke {
+  if would_enter(entry.key, settled) == entry.amount { return entry.stroke() }
+  Stroke { key: plain_key(entry.amount), note: entry.note }
 }
 
 fn plain_key(value: Amount) -> Key {
@@ -189,9 +179,9 @@ fn would_enter(key: Key, settled: Tape) -> Amount? {
   entered(Line { stroke: Stroke { key }, figure, before: settled.machine }, settled.lines)
 }
 
-// Whether a line posts the figure above, and that figure is an entry's.
-fn repeats_entry(at: Int, lines: [Line]) -> Bool {
-  lines[at].stroke.key is :post(:plain(none), _)
-    and lines[..at].find_last_where(line => line.figure is not none) is some(source)
+// Whether an entry posts the figure above it on its tape, and that figure is another entry's.
+fn repeats_entry(entry: Entry, lines: [Line]) -> Bool {
+  entry.key is :post(:plain(none), _)
+    and lines[..entry.line - 1].find_last_where(line => line.figure is not none) is some(source)
     and entered(lines[source], lines[..source]) is not none
 }

@@ -5,7 +5,7 @@ import ./typing
 fn settled_keys(first_keys: Str, second_keys: Str, picks: [Pick] = [:every_one]) -> Text {
   first = run_keys(first_keys)
   second = run_keys(second_keys)
-  settlement = settle(first, second, comparison.compare(first, second), Set.of(picks))
+  settlement = settle(second, comparison.compare(first, second), Set.of(picks))
   settlement.tape.lines.map(line => typing.stroke_text(line.stroke)).join("; ")
 }
 

@@ -186,8 +186,7 @@ fn check_settling(a: [Stroke], b: [Stroke], found: Comparison, words: [Text]) {
   model = modeled(a, b, found, words)
   picks = picking.read(words, found)
   second = tape.run(b)
-  first = tape.run(a)
-  settlement = settling.settle(first, second, found, picks) catch obstacle {
+  settlement = settling.settle(second, found, picks) catch obstacle {
     match obstacle {
       :changes_agreed(entry) => expect model.changed_line == entry.line
       :jams(_, _, _) => expect tape.run(model.strokes) fails _
