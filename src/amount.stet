@@ -41,21 +41,25 @@ pub fn read(text: Str) -> Keyed {
 }
 
 // Prints at least `places` decimals, and more if the value has them.
-pub fn show(value: Money, places: Places) -> Text {
-  var text = value.text().with_commas()
+pub fn show(value: Money, places: Places) -> Text { trim_zeros(value.text().with_commas(), places) }
+
+// Prints a difference with its sign, to at least two decimals. It's in millionths, since a sum of
+// differences may be too large for Money.
+pub fn show_signed(units: i128) -> Text {
+  sign = if units < 0 { "-" } else if units > 0 { "+" } else { "" }
+  var digits = units.abs().text().pad_start(7, '0')
+  digits.insert(digits.size - 6, ".")
+  sign + trim_zeros(digits.with_commas(), 2)
+}
+
+// `text` has six decimals.
+fn trim_zeros(take text: Text, places: Places) -> Text {
   for _ in places..6 {
     if text.ends_with("0") { _ = text.pop() }
   }
 
-  text.trim_suffix(".")
-}
-
-// Prints a number of millionths with its sign, to at least two decimals, however large it is.
-pub fn show_sum(units: i128) -> Text {
-  sign = if units < 0 { "-" } else if units > 0 { "+" } else { "" }
-  whole = units.abs() / 1_000_000
-  fraction = Money.units(Int(units.abs() % 1_000_000))
-  "{sign}{whole.text().with_commas()}{show(fraction, 2).trim_prefix("0")}"
+  if text.ends_with(".") { _ = text.pop() }
+  text
 }
 
 // Pads a column of printed amounts on the right, so that their points line up when it's set flush

@@ -30,10 +30,10 @@ test "what's printed reads back the same" (value: Keyed, places: Places) {
   expect read(show(value, places)) == value
 }
 
-test "a sum is printed as any other figure is, with its sign" (value: Amount) {
-  expect show_sum(value.units) == (if value > 0 { "+" } else { "" }) + show(value, 2)
+test "a difference is printed as any other figure is, with its sign" (value: Amount) {
+  expect show_signed(value.units) == (if value > 0 { "+" } else { "" }) + show(value, 2)
 }
 
 test "a sum that's too large for Money keeps every digit" {
-  expect show_sum(-i128(20_000_000_000_000) * 1_000_000 - 1) == "-20,000,000,000,000.000001"
+  expect show_signed(-i128(20_000_000_000_000) * 1_000_000 - 1) == "-20,000,000,000,000.000001"
 }

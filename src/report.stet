@@ -1,7 +1,7 @@
 // Prints a comparison, and names the likely cause of each discrepancy.
 import printf
 import unicode
-import ./amount { Amount, Keyed, Money }
+import ./amount { Amount, Keyed, show_signed }
 import ./comparison { Comparison, Row, Section }
 import ./piles { Entry }
 import ./slips
@@ -34,7 +34,7 @@ pub fn print(
   left_out = small_sum(comparison.sections, shown_from)
   if left_out != 0 {
     remark = "sum of the discrepancies under {amount.show(minimum, 2)}"
-    table.push(["", "", "", "", amount.show_sum(left_out), remark])
+    table.push(["", "", "", "", show_signed(left_out), remark])
   }
 
   table.push(totals("Total", comparison.first_total, comparison.second_total))
@@ -114,7 +114,7 @@ fn small_count_line(comparison: Comparison, minimum: Keyed) -> Text {
 pub fn verdict(comparison: Comparison) -> Text {
   count = comparison.discrepancy_count()
   if count == 0 { return "The tapes agree." }
-  difference = signed(comparison.second_total - comparison.first_total)
+  difference = show_signed((comparison.second_total - comparison.first_total).units)
   "{count.with_noun("discrepancy", "discrepancies")}, for a difference of {difference}."
 }
 
@@ -122,21 +122,17 @@ fn figures(row: Row) -> List<Text> {
   sides: List<Text> = match row {
     :pair(first, second) => cells(first) + cells(second)
     :only_first(entry) => cells(entry) + ["", ""]
-    :only_second(entry) => ["", "", "{entry.line}", amount.show(entry.amount, 2)]
-    :rounding(first, second) => ["", signed(first), "", signed(second)]
+    :only_second(entry) => ["", ""] + cells(entry)
+    :rounding(first, second) => ["", show_signed(first.units), "", show_signed(second.units)]
   }
 
-  sides + [if row.is_discrepancy() { signed(row.difference()) } else { "" }]
+  sides + [if row.is_discrepancy() { show_signed(row.difference().units) } else { "" }]
 }
 
 fn cells(entry: Entry) -> List<Text> { ["{entry.line}", amount.show(entry.amount, 2)] }
 
 fn totals(label: Str, first: Amount, second: Amount) -> List<Text> {
-  [label, amount.show(first, 2), "", amount.show(second, 2), signed(second - first)]
-}
-
-fn signed(value: Money) -> Text {
-  (if value > 0 { "+" } else { "" }) + amount.show(value, 2)
+  [label, amount.show(first, 2), "", amount.show(second, 2), show_signed((second - first).units)]
 }
 
 fn cause(row: Row, section: Section, paired: PairedLines) -> Text {

@@ -1,4 +1,5 @@
 import random
+import ./amount { Money }
 import ./keys { Key }
 import ./samples { figure_in, run_keys, runnable }
 import ./tape { Tape }
@@ -521,7 +522,7 @@ test "a minimum takes just the small rows out of a report, which still adds up" 
 
     shown = amount.show(least, 2)
     if left_out != 0 {
-      expected.push("{amount.show_sum(left_out)} sum of the discrepancies under {shown}")
+      expected.push("{show_signed(left_out)} sum of the discrepancies under {shown}")
     }
 
     expected.push(rows[rows.size - 1].1)
