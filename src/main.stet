@@ -8,7 +8,7 @@ import ./correction { Correction }
 import ./keys { Stroke }
 import ./picking
 import ./printer
-import ./report
+import ./report { Listing }
 import ./settling { Obstacle }
 import ./tape { Tape }
 import ./typing
@@ -167,7 +167,8 @@ fn read_minimum(typed: Str) -> Keyed {
 }
 
 fn compare(first_file: cli.File, second_file: cli.File, options: CompareOptions) -> Outcome {
-  minimum: Keyed = if options.min is some(typed) { read_minimum(typed.text()) } else { 0 }
+  minimum: Keyed? = if options.min is some(typed) { read_minimum(typed.text()) } else { none }
+  listing = Listing { shows_all: options.all, minimum }
   first = load(first_file)
 
   // A pipe that's named twice can only be read once.
@@ -175,7 +176,7 @@ fn compare(first_file: cli.File, second_file: cli.File, options: CompareOptions)
   second = if is_one_file { copy first } else { load(second_file) }
   found = compare_tapes(first, second, options.whole)
   Outcome {
-    printed: report.print(found, first_file.text(), second_file.text(), options.all, minimum),
+    printed: report.print(found, first_file.text(), second_file.text(), listing),
     exit_code: if found.discrepancy_count() == 0 { 0 } else { 1 },
   }
 }

@@ -6,55 +6,75 @@ import ./comparison { Comparison, Row, Section }
 import ./piles { Entry }
 import ./slips
 
-// Lists the discrepancies and any rounding, and with `shows_all` the entries that agree too.
-// Without it, the discrepancies under `minimum` have no rows of their own.
-pub fn print(
-  comparison: Comparison,
-  first_name: Str,
-  second_name: Str,
-  shows_all: Bool,
-  minimum: Keyed = 0,
-) -> Text {
-  shown_from: Keyed = if shows_all { 0 } else { minimum }
-  var table: List<List<Text>> = [["Line", "A", "Line", "B", "B - A"]]
+// A report lists the discrepancies and any rounding.
+pub data Listing {
+  shows_all: Bool = false,  // It lists every entry, even if it agrees or its discrepancy is small.
+  minimum: Keyed? = none,   // A discrepancy under this is small.
+}
+
+pub fn print(comparison: Comparison, first_name: Str, second_name: Str, listing: Listing) -> Text {
+  names =
+    "A: {printf.replace_control_chars(first_name)}\nB: {printf.replace_control_chars(second_name)}"
+  "{names}\n\n{lay_out(table_of(comparison, listing))}\n\n{ending(comparison, listing)}"
+}
+
+// A whole row has a line and a figure for each tape, then B - A, and perhaps a remark.
+type Cells = List<Text>
+
+fn table_of(comparison: Comparison, listing: Listing) -> List<Cells> {
+  var table: List<Cells> = [["Line", "A", "Line", "B", "B - A"]]
   for at, section in comparison.sections {
+    listed = listed_rows(section, listing)
+    if listed.is_empty() { continue }
     paired = paired_lines(section)
-    listed = listed_rows(section, shows_all, shown_from)
     for row in listed {
       remark = "{cause(row, section, paired)} {notes(row)}".trim()
       table.push(figures(row) + [remark])
     }
 
-    if comparison.sections.size > 1 and not listed.is_empty() {
+    if comparison.sections.size > 1 {
       table.push(totals("Pile {at + 1}", section.first.total, section.second.total))
     }
   }
 
-  // The B - A column has to add up to the difference in the totals, whatever is left out.
-  left_out = small_sum(comparison.sections, shown_from)
-  if left_out != 0 {
-    remark = "sum of the discrepancies under {amount.show(minimum, 2)}"
-    table.push(["", "", "", "", show_signed(left_out), remark])
-  }
-
+  if left_out_row(comparison.sections, listing) is some(row) { table.push(row) }
   table.push(totals("Total", comparison.first_total, comparison.second_total))
-  for column in [1, 3, 4] { amount.align_points(edit table, column) }
-  names =
-    "A: {printf.replace_control_chars(first_name)}\nB: {printf.replace_control_chars(second_name)}"
-  padded = unicode.format_table(table, [:right, :right, :right, :right, :right])
-  lines = padded.lines().map(line => line.trim_end()).join("\n")
-  "{names}\n\n{lines}\n\n{verdict(comparison)}\n{small_count_line(comparison, minimum)}"
+  table
 }
 
-fn listed_rows(section: Section, shows_all: Bool, minimum: Keyed) -> List<Row> {
-  claim result.sum(row => row.difference().units) + small_units(section.rows, minimum)
+fn lay_out(take table: List<Cells>) -> Text {
+  figure_columns = [1, 3, 4]
+  for column in figure_columns { amount.align_points(edit table, column) }
+  padded = unicode.format_table(table, [:right, :right, :right, :right, :right])
+  padded.lines().map(line => line.trim_end()).join("\n")
+}
+
+fn ending(comparison: Comparison, listing: Listing) -> Text {
+  verdict_line = "{verdict(comparison)}\n"
+  minimum = listing.minimum else return verdict_line
+  count = comparison.sections.sum(section => section.rows.count(row => is_small(row, minimum)))
+  if count == 0 { return verdict_line }
+  "{verdict_line}{count.with_noun("is", "are")} under {amount.show(minimum, 2)}.\n"
+}
+
+pub fn verdict(comparison: Comparison) -> Text {
+  count = comparison.discrepancy_count()
+  if count == 0 { return "The tapes agree." }
+  difference = show_signed((comparison.second_total - comparison.first_total).units)
+  "{count.with_noun("discrepancy", "discrepancies")}, for a difference of {difference}."
+}
+
+fn listed_rows(section: Section, listing: Listing) -> List<Row> {
+  claim result.sum(row => row.difference().units) + left_out_units(section.rows, listing)
     == section.second.total.units - section.first.total.units
   claim result.filter(row => row.is_discrepancy())
-    == section.rows.filter(row => row.is_discrepancy() and not is_small(row, minimum))
+    == section.rows.filter(row => row.is_discrepancy() and not listing.leaves_out(row))
 
-  // A discrepancy of the minimum or more is never left out, so none is if that's 0.
+  // A discrepancy of the minimum or more is never left out, and none is if there's no minimum.
   claim every row in section.rows {
-    if row.is_discrepancy() and row.difference().units.abs() >= minimum.units { result.has(row) }
+    if row.is_discrepancy() and not result.has(row) {
+      listing.minimum is some(minimum) and row.difference().units.abs() < minimum.units
+    }
   }
 
   // A total that isn't just the sum of its entries always says so.
@@ -65,15 +85,20 @@ fn listed_rows(section: Section, shows_all: Bool, minimum: Keyed) -> List<Row> {
     result.has(:rounding(first.rounding, second.rounding))
   }
 
-  section.rows.filter(row => is_listed(row, shows_all) and not is_small(row, minimum))
+  section.rows.filter(row => listing.lists(row))
 }
 
-fn is_listed(row: Row, shows_all: Bool) -> Bool {
-  if row is :rounding(first, second) {
-    first != 0 or second != 0
-  } else {
-    shows_all or row.is_discrepancy()
-  }
+fn Listing.lists(self, row: Row) -> Bool {
+  if row is :rounding(first, second) { return first != 0 or second != 0 }
+  if row.is_discrepancy() { not @leaves_out(row) } else { @shows_all }
+}
+
+// Whether this is a discrepancy that gets no row of its own.
+fn Listing.leaves_out(self, row: Row) -> Bool {
+  claim if @shows_all or @minimum is none { not result }
+  claim if not @shows_all and @minimum is some(minimum) { result == is_small(row, minimum) }
+
+  not @shows_all and @minimum is some(minimum) and is_small(row, minimum)
 }
 
 fn is_small(row: Row, minimum: Keyed) -> Bool {
@@ -85,41 +110,35 @@ fn is_small(row: Row, minimum: Keyed) -> Bool {
   row is not :rounding(_, _) and row.is_discrepancy() and row.difference().abs() < minimum
 }
 
-// What the small discrepancies among these rows add up to, in millionths.
-spec fn small_units(rows: [Row], minimum: Keyed) -> Int {
-  rows.sum(row => if is_small(row, minimum) { row.difference().units } else { 0 })
+// Keeps the B - A column adding up to the difference in the totals, whatever is left out.
+fn left_out_row(sections: [Section], listing: Listing) -> Cells? {
+  minimum = try listing.minimum
+  units = left_out_sum(sections, listing)
+  if units == 0 { return none }
+  ["", "", "", "", show_signed(units), "sum of the discrepancies under {amount.show(minimum, 2)}"]
+}
+
+// What the discrepancies that are left out of these rows add up to, in millionths.
+spec fn left_out_units(rows: [Row], listing: Listing) -> Int {
+  rows.sum(row => if listing.leaves_out(row) { row.difference().units } else { 0 })
 }
 
 // In millionths, since it may be too large for Money when large discrepancies offset it.
-fn small_sum(sections: [Section], minimum: Keyed) -> i128 {
-  claim result == sections.sum(section => small_units(section.rows, minimum))
+fn left_out_sum(sections: [Section], listing: Listing) -> i128 {
+  claim result == sections.sum(section => left_out_units(section.rows, listing))
 
   var units: i128 = 0
   for section in sections {
     for row in section.rows {
-      if is_small(row, minimum) { units += row.difference().units }
+      if listing.leaves_out(row) { units += row.difference().units }
     }
   }
 
   units
 }
 
-// Empty if no discrepancy is small.
-fn small_count_line(comparison: Comparison, minimum: Keyed) -> Text {
-  count = comparison.sections.sum(section => section.rows.count(row => is_small(row, minimum)))
-  if count == 0 { return "" }
-  "{count.with_noun("is", "are")} under {amount.show(minimum, 2)}.\n"
-}
-
-pub fn verdict(comparison: Comparison) -> Text {
-  count = comparison.discrepancy_count()
-  if count == 0 { return "The tapes agree." }
-  difference = show_signed((comparison.second_total - comparison.first_total).units)
-  "{count.with_noun("discrepancy", "discrepancies")}, for a difference of {difference}."
-}
-
-fn figures(row: Row) -> List<Text> {
-  sides: List<Text> = match row {
+fn figures(row: Row) -> Cells {
+  sides: Cells = match row {
     :pair(first, second) => cells(first) + cells(second)
     :only_first(entry) => cells(entry) + ["", ""]
     :only_second(entry) => ["", ""] + cells(entry)
@@ -129,9 +148,9 @@ fn figures(row: Row) -> List<Text> {
   sides + [if row.is_discrepancy() { show_signed(row.difference().units) } else { "" }]
 }
 
-fn cells(entry: Entry) -> List<Text> { ["{entry.line}", amount.show(entry.amount, 2)] }
+fn cells(entry: Entry) -> Cells { ["{entry.line}", amount.show(entry.amount, 2)] }
 
-fn totals(label: Str, first: Amount, second: Amount) -> List<Text> {
+fn totals(label: Str, first: Amount, second: Amount) -> Cells {
   [label, amount.show(first, 2), "", amount.show(second, 2), show_signed((second - first).units)]
 }
 

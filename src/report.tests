@@ -9,11 +9,13 @@ pub fn reported(
   first_keys: Str,
   second_keys: Str,
   shows_all: Bool = false,
-  minimum: Keyed = 0,
+  minimum: Keyed? = none,
   as_one_pile: Bool = false,
 ) -> Text {
   found = comparison.compare(run_keys(first_keys), run_keys(second_keys), as_one_pile)
-  print(found, "a", "b", shows_all, minimum).trim_prefix("A: a\nB: b\n\n").trim_suffix("\n")
+  print(found, "a", "b", Listing { shows_all, minimum })
+    .trim_prefix("A: a\nB: b\n\n")
+    .trim_suffix("\n")
 }
 
 test "each kind of discrepancy is named" {
@@ -425,7 +427,7 @@ test "the printed B - A column adds up to the printed difference" (
   // It's proved that only an overflow is refused.
   found = comparison.compare(first, second, as_one_pile) catch _ { return }
   shows_all = each(false, true)
-  printed = print(found, "a", "b", shows_all)
+  printed = print(found, "a", "b", Listing { shows_all })
   rows = printed_rows(printed)
   var in_pile: Money = 0, in_all: Money = 0, count = 0
   var first_entries = List<(Int, Money)>(), second_entries = List<(Int, Money)>()
@@ -493,7 +495,7 @@ test "a minimum takes just the small rows out of a report, which still adds up" 
   second = tape_of(piles, :second)
   found = comparison.compare(first, second, each(false, true)) catch _ { return }
   shows_all = each(false, true)
-  full = print(found, "a", "b", shows_all)
+  full = print(found, "a", "b", Listing { shows_all })
   rows = worded_rows(full)
 
   // Try the size of one of the rows, and just over it, too.
@@ -532,7 +534,7 @@ test "a minimum takes just the small rows out of a report, which still adds up" 
       else => "{count.with_commas()} are under {shown}.\n"
     }
 
-    printed = print(found, "a", "b", shows_all, least)
+    printed = print(found, "a", "b", Listing { shows_all, minimum: least })
     expect printed.ends_with("\n\n{full.lines()[full.lines().size - 1]}\n{last_line}")
     kept = worded_rows(printed.trim_suffix(last_line))
     expect kept.map(((_, words)) => words) == expected
