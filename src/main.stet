@@ -6,7 +6,7 @@ import ./amount { Keyed }
 import ./comparison { Comparison }
 import ./correction { Correction }
 import ./keys { Stroke }
-import ./picking
+import ./picking { Pick }
 import ./printer
 import ./report { Listing }
 import ./settling { Obstacle }
@@ -80,6 +80,11 @@ fn parse(source: Str, contents: [u8]) -> List<Stroke> {
   }
 }
 
+// For a tape that has to exist already.
+fn parse_saved(file: cli.File, contents: [u8]?) -> List<Stroke> {
+  parse(file.text(), contents else fail io.error(file.path(), :missing))
+}
+
 fn run(name: Str, strokes: [Stroke]) -> Tape {
   tape.run(strokes) catch jam {
     key = typing.key_text(jam.stroke.key)
@@ -145,7 +150,7 @@ fn correct(file: cli.File, correction: Correction) -> Text {
   }
 
   save(file, contents => {
-    earlier = parse(file.text(), contents else fail io.error(file.path(), :missing))
+    earlier = parse_saved(file, contents)
     strokes = correction.apply(earlier) catch _ {
       size = earlier.size.with_noun("line", "lines")
       fail Refusal { message: "there's no line {correction.line}: {file.text()} has {size}" }
@@ -181,41 +186,54 @@ fn compare(first_file: cli.File, second_file: cli.File, options: CompareOptions)
   }
 }
 
-fn settle(first_file: cli.File, file: cli.File, words: [Text], options: SettleOptions) -> Text {
+fn settle(
+  first_file: cli.File,
+  second_file: cli.File,
+  words: [Text],
+  options: SettleOptions,
+) -> Text {
   if words.is_empty() {
     fail Refusal { message: "no picks were given. Name lines such as A5 or B4, or say all" }
   }
 
-  // A pipe can only be read once, and a save may start again.
-  is_file = io.stat(first_file.path())?.kind == :file
-  piped: Tape? = if is_file { none } else { load(first_file) }
-  save(file, contents => {
+  piped = load_if_piped(first_file)
+  save(second_file, contents => {
     // A file is read during B's turn, so that if it is B, another run can't make them differ.
     first = piped else load(first_file)
-    saved = contents else fail io.error(file.path(), :missing)
-    second = run(file.text(), parse(file.text(), saved))
-    found = compare_tapes(first, second, options.whole)
-    picks = picking.read(words, found) catch unknown {
-      fail Refusal {
-        message: "no discrepancy is named by {unknown.words.map(word => "\"{word}\"").join(", ")}",
-      }
-    }
-
-    settlement = settling.settle(second, found, picks) catch obstacle {
-      fail Refusal { message: "not saved: {file.text()} {obstacle_text(obstacle)}" }
-    }
-
-    verdict = report.verdict(compare_tapes(first, settlement.tape, options.whole))
-    changes = printer.print_settled(settlement, second)
-    Rerun {
-      strokes: if changes.is_empty() {
-        none
-      } else {
-        settlement.tape.lines.map(line => line.stroke)
-      },
-      printed: "{changes}{verdict}\n",
-    }
+    second = run(second_file.text(), parse_saved(second_file, contents))
+    settle_tapes(first, second, second_file.text(), words, options.whole)
   })
+}
+
+// A pipe can only be read once, so that has to be done before a save, which may start again.
+fn load_if_piped(file: cli.File) -> Tape? {
+  if io.stat(file.path())?.kind == :file { none } else { load(file) }
+}
+
+fn settle_tapes(
+  first: Tape,
+  second: Tape,
+  second_name: Str,
+  words: [Text],
+  as_one_pile: Bool,
+) -> Rerun {
+  found = compare_tapes(first, second, as_one_pile)
+  picks = read_picks(words, found)
+  settlement = settling.settle(second, found, picks) catch obstacle {
+    fail Refusal { message: "not saved: {second_name} {obstacle_text(obstacle)}" }
+  }
+
+  verdict = report.verdict(compare_tapes(first, settlement.tape, as_one_pile))
+  printed = "{printer.print_settled(settlement, second)}{verdict}\n"
+  if settlement.first_change(second) is none { return Rerun { strokes: none, printed } }
+  Rerun { strokes: settlement.tape.lines.map(line => line.stroke), printed }
+}
+
+fn read_picks(words: [Text], found: Comparison) -> Set<Pick> {
+  picking.read(words, found) catch unknown {
+    quoted = unknown.words.map(word => "\"{word}\"").join(", ")
+    fail Refusal { message: "no discrepancy is named by {quoted}" }
+  }
 }
 
 fn obstacle_text(obstacle: Obstacle) -> Text {

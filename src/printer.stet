@@ -29,6 +29,7 @@ pub fn print_rerun(tape: Tape, correction: Correction, earlier: [Stroke]) -> Tex
 
 // Prints the same for settling the `earlier` tape, or nothing if that changed no line.
 pub fn print_settled(settlement: Settlement, earlier: Tape) -> Text {
+  start = settlement.first_change(earlier) else return ""
   origins = settlement.origins
   var is_kept = List.filled(earlier.lines.size, false)
   for origin in origins {
@@ -40,9 +41,6 @@ pub fn print_settled(settlement: Settlement, earlier: Tape) -> Text {
     if not is_kept[at] { heading += taken_out(at + 1, line.stroke) }
   }
 
-  var start = 0
-  while origins.get(start) is some(:kept(line)) and line == start + 1 { start += 1 }
-  if heading.is_empty() and start == origins.size { return "" }
   heading + print_from(settlement.tape, start, at => match origins[at] {
     :kept(line) => :was(earlier.lines[line - 1].figure)
     :rewritten(_) => none

@@ -15,6 +15,16 @@ pub type Origin = kept(line: Int) | rewritten(line: Int) | from_first(line: Int)
 // There's an origin for each line of the tape.
 pub data Settlement { tape: Tape, origins: List<Origin> }
 
+// The index of the first line that was put in, rewritten or removed, or none if the `earlier` tape
+// is as it was.
+pub fn Settlement.first_change(self, earlier: Tape) -> Size? {
+  for at in 0..max(@origins.size, earlier.lines.size) {
+    if @origins.get(at) != Origin.kept(at + 1) { return at }
+  }
+
+  none
+}
+
 pub type Obstacle = jams(Origin, Key, Fault) | changes_agreed(Entry)
 
 // `found` is the comparison of the first tape with `second`. Fails with an Obstacle.

@@ -201,6 +201,7 @@ fn check_settling(a: [Stroke], b: [Stroke], found: Comparison, words: [Text]) {
       == entries(a).map(entry => entry.amount).sorted()
   }
 
+  expect settlement.first_change(second) == model.start
   text = printer.print_settled(settlement, second)
   expect text.is_empty() == (model.start is none)
   start = model.start else return
