@@ -50,18 +50,15 @@ data Refusal { message: Text }
 // A tape is only written by io.update, which takes turns with other runs, and saves all or nothing.
 claim never uses files except [files.read, io.update]
 
-// `--` reads as two keys, but cli drops it as the end of the options. So this looks at the
-// arguments that `command` was read from.
-fn has_dashes_among_keys(command: Command, arguments: [Text]) -> Bool {
-  leading = match command {
-    :run(_) => 1
-    :add(_, _) => 2
-    :correct(_, _, _) | :insert(_, _, _) => 3
-    :show(_) | :remove(_, _) | :compare(_, _, _) | :settle(_, _, _, _) => return false
+// `--` reads as two keys, but cli drops the first one as the end of the options. So this looks at
+// the arguments that `command` was read from.
+fn check_dashes(command: Command, arguments: [Text]) {
+  :run(words) | :add(_, words) | :correct(_, _, words) | :insert(_, _, words) = command else return
+  dropped = arguments.find("--") else return
+  only_keys_follow = arguments[dropped + 1..].size <= words.size
+  if only_keys_follow or words.has("--") {
+    fail Refusal { message: `"--" can't stand alone among keys. To press - twice, write - -` }
   }
-
-  keys_start = if arguments[..leading].has("--") { leading + 1 } else { leading }
-  arguments[keys_start..].has("--")
 }
 
 // Reads standard input if the command line has no keys.
@@ -246,7 +243,7 @@ fn obstacle_text(obstacle: Obstacle) -> Text {
   }
 }
 
-fn perform(command: Command) -> Outcome {
+fn perform(command: Command, arguments: [Text]) -> Outcome {
   claim if command is :run(_) | :show(_) | :compare(_, _, _) { io.update never called }
   claim io.update.calls.size <= 1
 
@@ -260,6 +257,7 @@ fn perform(command: Command) -> Outcome {
     if command is :settle(_, second, _, _) { identical(file, second) } else { true }
   }
 
+  check_dashes(command, arguments)
   printed = match command {
     :run(words) => printer.print(run("the tape", read_keys(words)))
     :add(file, words) => add(file, words)
@@ -278,11 +276,8 @@ fn perform(command: Command) -> Outcome {
 
 fn main() -> u8 {
   command = cli.read<Command>("tape") catch e { return cli.report(e) }
-  if has_dashes_among_keys(command, Env.args().map(argument => "{argument}")) {
-    return io.report(2, `tape: "--" can't stand alone among keys. To press - twice, write - -`)
-  }
-
-  outcome = perform(command) catch e {
+  arguments = Env.args().map(argument => "{argument}")
+  outcome = perform(command, arguments) catch e {
     return match e {
       Refusal(refusal) => io.report(2, "tape: {system.unquoted_line(refusal.message)}")
       io.Error(error) => io.report(2, "tape: {error}")

@@ -109,6 +109,8 @@ test "-- is refused wherever keys go, and ends the options before that" with sce
     expect read_file("a") == receipts
     expect run_command("{command} 1+").exit_code == 0
     expect run_command("add -- -x 1+").exit_code == 0 and read_file("-x") == "1.00 +\n"
+    write_file("--", "")
+    expect run_command("add -- -- 1+").exit_code == 0 and read_file("--") == "1.00 +\n"
     expect run_command("settle a -- -x all").exit_code == 0
   })
 }
