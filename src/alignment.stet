@@ -3,6 +3,7 @@
 import ./amount { Amount }
 import ./keys { Calculation }
 import ./lineup { Lineup, counts, is_near, places }
+import ./pairing { Matching }
 import ./piles { Entry, NotedReceipt }
 import ./slips { miskeyed }
 
@@ -12,11 +13,7 @@ pub fn partners(first: [Entry], second: [Entry]) -> List<Size?> {
   claim pairs_equal_amounts(result, first, second)
   claim pairs_same_notes(result, first, second)
 
-  var matching = Matching {
-    partners: List.filled(first.size, none),
-    takers: List.filled(second.size, none),
-  }
-
+  var matching = Matching(first.size, second.size)
   lined_up = lineup.best(first, second)
 
   // Equal amounts come before any guess, so that a shuffled pile shows no discrepancy.
@@ -38,9 +35,9 @@ pub fn partners(first: [Entry], second: [Entry]) -> List<Size?> {
   gaps = lined_up.gaps(first.size, second.size)
   first_side = Side { entries: first, gaps: gaps.first, doubled: doubled(first, second) }
   second_side = Side { entries: second, gaps: gaps.second, doubled: doubled(second, first) }
-  matching.pair_near(lined_up, first_side, second_side)
-  matching.pair_same_keys_below_pairs(first_side, second_side)
-  matching.guess(first_side, second_side)
+  pair_near(edit matching, lined_up, first_side, second_side)
+  pair_same_keys_below_pairs(edit matching, first_side, second_side)
+  guess(edit matching, first_side, second_side)
   matching.partners
 }
 
@@ -120,101 +117,6 @@ pub spec fn is_noted_left_in_second(
   }
 }
 
-// `takers` has each second entry's partner in the first pile.
-type Matching { partners: List<Size?>, takers: List<Size?> }
-  claim every at, partner in @partners {
-    if partner is some(other) { other < @takers.size and @takers[other] == at }
-  }
-  claim every other, taker in @takers {
-    if taker is some(at) { at < @partners.size and @partners[at] == other }
-  }
-
-// No pair has been undone.
-spec fn Matching.extends(self, earlier: Matching) -> Bool {
-  @partners.size == earlier.partners.size
-    and @takers.size == earlier.takers.size
-    and every at, partner in earlier.partners { partner is none or @partners[at] == partner }
-}
-
-// Each pair that has been made since has one label.
-spec fn Matching.adds_equals<Label: Key + Copy>(
-  self,
-  earlier: Matching,
-  first: [Label?],
-  second: [Label?],
-) -> Bool {
-  @extends(earlier) and every at, partner in @partners {
-    if partner is some(other) and earlier.partners[at] is none {
-      first.get(at) is some(some(_)) and first.get(at) == second.get(other)
-    }
-  }
-}
-
-// Pairs free entries that have the same label: those that line up, and then each first entry with
-// the earliest second entry. Unlike the guesses of pair_by, this is proved to miss none.
-fn Matching.pair_equal<Label: Key + Copy>(
-  edit self,
-  lined_up: Lineup,
-  first: [Label?],
-  second: [Label?],
-) {
-  proved require @partners.size == first.size and @takers.size == second.size
-  claim @adds_equals(old self, first, second)
-  claim every at, partner in @partners {
-    every other, taker in @takers {
-      if partner is none and taker is none and first[at] is not none { first[at] != second[other] }
-    }
-  }
-
-  for (at, other) in lined_up.anchors {
-    invariant @adds_equals(old self, first, second)
-
-    if first[at] is not none and first[at] == second[other] { @pair_if_free(at, other) }
-  }
-
-  var free = Map<Label, List<Size>>()
-  for other in reverse 0..second.size {
-    invariant every label, others in free {
-      every each in others { each < second.size and second[each] == label }
-    }
-
-    invariant every each in other..second.size {
-      if @takers[each] is none and second[each] is some(label) {
-        free.get(label) is some(others) and others.has(each)
-      }
-    }
-
-    if @takers[other] is none and second[other] is some(label) {
-      free.get_or_insert(label, []).push(other)
-    }
-  }
-
-  for at, wanted in first {
-    invariant @adds_equals(old self, first, second)
-    invariant every label, others in free {
-      every each in others { each < second.size and second[each] == label }
-    }
-
-    invariant every each in 0..second.size {
-      if @takers[each] is none and second[each] is some(label) {
-        free.get(label) is some(others) and others.has(each)
-      }
-    }
-
-    invariant every done in 0..at {
-      every each in 0..second.size {
-        if @partners[done] is none and @takers[each] is none and first[done] is not none {
-          first[done] != second[each]
-        }
-      }
-    }
-
-    if @partners[at] is not none { continue }
-    edit others = free.get(wanted else continue) else continue
-    @pair(at, others.pop() else continue)
-  }
-}
-
 // One pile, with each entry's gap, and whether it may be a double entry.
 data Side { entries: [Entry], gaps: [Int], doubled: List<Bool> }
 
@@ -222,27 +124,29 @@ fn Side.calculation(self, at: Int) -> Calculation? {
   if @entries[at].key is :post(:calculated(calculation), _) { calculation } else { none }
 }
 
-fn Matching.pair_near(edit self, lined_up: Lineup, first: Side, second: Side) {
-  claim @extends(old self)
+fn pair_near(edit matching: Matching, lined_up: Lineup, first: Side, second: Side) {
+  claim matching.extends(old matching)
 
-  for (at, other) in @same_places(lined_up) {
+  for (at, other) in same_places(matching, lined_up) {
     if first.doubled[at] or second.doubled[other] { continue }
-    if is_near(first.entries[at].amount, second.entries[other].amount) { @pair_if_free(at, other) }
+    if is_near(first.entries[at].amount, second.entries[other].amount) {
+      matching.pair_if_free(at, other)
+    }
   }
 }
 
 // The entries that are in the same place, likeliest first. A place is counted from the entries that
 // line up, from those that are paired, or from the ends of the piles, in either direction.
-fn Matching.same_places(self, lined_up: Lineup) -> List<(Size, Size)> {
+fn same_places(matching: Matching, lined_up: Lineup) -> List<(Size, Size)> {
   var paired = List<(Size, Size)>(), found = List<(Size, Size)>()
-  for at, partner in @partners {
+  for at, partner in matching.partners {
     if partner is some(other) { paired.push((at, other)) }
   }
 
   for is_reversed in [lined_up.is_reversed, not lined_up.is_reversed] {
-    found += places(lined_up.anchors, is_reversed, @partners.size, @takers.size)
-    found += places(paired, is_reversed, @partners.size, @takers.size)
-    found += places([], is_reversed, @partners.size, @takers.size)
+    found += places(lined_up.anchors, is_reversed, matching.partners.size, matching.takers.size)
+    found += places(paired, is_reversed, matching.partners.size, matching.takers.size)
+    found += places([], is_reversed, matching.partners.size, matching.takers.size)
   }
 
   found
@@ -251,19 +155,20 @@ fn Matching.same_places(self, lined_up: Lineup) -> List<(Size, Size)> {
 // Keeps a tax with its own pile's. The entries above two taxes may only be paired by a later guess,
 // so this tries the guesses on a copy. The first try leaves out the taxes themselves, since a wrong
 // pair of them would bring the taxes below it together too.
-fn Matching.pair_same_keys_below_pairs(edit self, first: Side, second: Side) {
-  claim @extends(old self)
+fn pair_same_keys_below_pairs(edit matching: Matching, first: Side, second: Side) {
+  claim matching.extends(old matching)
 
   for is_first_try in [true, false] {
-    in_both = free_calculations(@partners, first).intersection(free_calculations(@takers, second))
+    in_both = free_calculations(matching.partners, first)
+      .intersection(free_calculations(matching.takers, second))
     if in_both.is_empty() { return }
-    var trial = copy self
-    trial.guess(first, second, left_out: if is_first_try { in_both } else { Set() })
-    for at in 1..@partners.size {
-      above = @partners[at - 1] else trial.partners[at - 1] else continue
+    var trial = copy matching
+    guess(edit trial, first, second, left_out: if is_first_try { in_both } else { Set() })
+    for at in 1..matching.partners.size {
+      above = matching.partners[at - 1] else trial.partners[at - 1] else continue
       other = above + 1
-      if other == @takers.size or first.calculation(at) is none { continue }
-      if first.calculation(at) == second.calculation(other) { @pair_if_free(at, other) }
+      if other == matching.takers.size or first.calculation(at) is none { continue }
+      if first.calculation(at) == second.calculation(other) { matching.pair_if_free(at, other) }
     }
   }
 }
@@ -278,19 +183,19 @@ fn free_calculations(partners: [Size?], side: Side) -> Set<Calculation> {
 }
 
 // Pairs by the same keys, by slips and by gaps. Entries with a calculation in `left_out` stay free.
-fn Matching.guess(edit self, first: Side, second: Side, left_out: Set<Calculation> = Set()) {
-  claim @extends(old self)
+fn guess(edit matching: Matching, first: Side, second: Side, left_out: Set<Calculation> = Set()) {
+  claim matching.extends(old matching)
 
-  first_open = open_entries(@partners, first, left_out)
-  second_open = open_entries(@takers, second, left_out)
+  first_open = open_entries(matching.partners, first, left_out)
+  second_open = open_entries(matching.takers, second, left_out)
   if first_open.is_empty() or second_open.is_empty() { return }
-  @pair_by(
+  matching.pair_by(
     first_open,
     second_open,
     at => if first.calculation(at) is some(calculation) { [calculation] } else { [] },
     at => second.calculation(at),
   )
-  @pair_by(
+  matching.pair_by(
     first_open,
     second_open,
     at => miskeyed(first.entries[at].amount).map(other => (first.gaps[at], other)),
@@ -300,7 +205,7 @@ fn Matching.guess(edit self, first: Side, second: Side, left_out: Set<Calculatio
   // The guesses that are left are less likely than a double entry.
   first_single = first_open.filter(at => not first.doubled[at])
   second_single = second_open.filter(at => not second.doubled[at])
-  @pair_by(
+  matching.pair_by(
     first_single,
     second_single,
     at => miskeyed(first.entries[at].amount),
@@ -310,7 +215,7 @@ fn Matching.guess(edit self, first: Side, second: Side, left_out: Set<Calculatio
   // Gaps of the same size probably hold the same receipts.
   first_sizes = counts(first.gaps)
   second_sizes = counts(second.gaps)
-  @pair_by(
+  matching.pair_by(
     first_single,
     second_single,
     at => {
@@ -329,48 +234,6 @@ fn open_entries(partners: [Size?], side: Side, left_out: Set<Calculation>) -> Li
   }
 
   found
-}
-
-// Of these entries, pairs each free first one with the earliest free second one that has a label
-// that it wants.
-fn Matching.pair_by<Label: Key + Copy>(
-  edit self,
-  first: [Size],
-  second: [Size],
-  wanted: fn(Size) -> List<Label>,
-  label_of: fn(Size) -> Label?,
-) {
-  claim @extends(old self)
-
-  var free = Map<Label, List<Size>>()
-  for other in reverse second {
-    if @takers[other] is none and label_of(other) is some(label) {
-      free.get_or_insert(label, []).push(other)
-    }
-  }
-
-  if free.is_empty() { return }
-  for at in first {
-    invariant @extends(old self)
-
-    if @partners[at] is not none { continue }
-    for label in wanted(at) {
-      edit others = free.get(label) else continue
-      @pair(at, others.pop() else continue)
-      break
-    }
-  }
-}
-
-fn Matching.pair_if_free(edit self, at: Size, other: Size) {
-  if @partners[at] is none and @takers[other] is none { @pair(at, other) }
-}
-
-fn Matching.pair(edit self, at: Size, other: Size) {
-  require @partners[at] is none and @takers[other] is none
-
-  @partners[at] = other
-  @takers[other] = at
 }
 
 // Whether each amount equals its neighbor and is in the other pile too.
