@@ -1,17 +1,16 @@
 // Decides which entries of two piles stand for the same receipt. This is guesswork, so nothing that
 // has to add up depends on it.
-import ./amount { Amount }
 import ./keys { Calculation }
+import ./kinds { is_one_to_one, pairs_every_kind }
 import ./lineup { Lineup, counts, is_near, places }
 import ./pairing { Matching }
-import ./piles { Entry, NotedReceipt }
+import ./piles { Entry }
 import ./slips { miskeyed }
 
 // Returns each first entry's partner in `second`, if it has one.
 pub fn partners(first: [Entry], second: [Entry]) -> List<Size?> {
   claim is_one_to_one(result, first.size, second.size)
-  claim pairs_equal_amounts(result, first, second)
-  claim pairs_same_notes(result, first, second)
+  claim pairs_every_kind(result, first, second)
 
   var matching = Matching(first.size, second.size)
   lined_up = lineup.best(first, second)
@@ -39,82 +38,6 @@ pub fn partners(first: [Entry], second: [Entry]) -> List<Size?> {
   pair_same_keys_below_pairs(edit matching, first_side, second_side)
   guess(edit matching, first_side, second_side)
   matching.partners
-}
-
-pub spec fn is_one_to_one(partners: [Size?], first_size: Int, second_size: Int) -> Bool {
-  partners.size == first_size and every at, partner in partners {
-    if partner is some(other) {
-      other < second_size
-        and every rival in 0..partners.size { rival == at or partners[rival] != other }
-    }
-  }
-}
-
-// No amount is left over in both piles.
-pub spec fn pairs_equal_amounts(partners: [Size?], first: [Entry], second: [Entry]) -> Bool {
-  every entry in first {
-    not (is_left_in_first(entry.amount, partners, first, second)
-      and is_left_in_second(entry.amount, partners, first, second))
-  }
-}
-
-// Whether the first pile has an entry for this amount with no equal partner.
-pub spec fn is_left_in_first(
-  value: Amount,
-  partners: [Size?],
-  first: [Entry],
-  second: [Entry],
-) -> Bool {
-  any at, entry in first {
-    entry.amount == value
-      and not (partners.get(at) is some(some(other)) and second.get(other)?.amount == value)
-  }
-}
-
-pub spec fn is_left_in_second(
-  value: Amount,
-  partners: [Size?],
-  first: [Entry],
-  second: [Entry],
-) -> Bool {
-  any other, twin in second {
-    twin.amount == value
-      and every at, partner in partners { partner != other or first.get(at)?.amount != value }
-  }
-}
-
-// No receipt with a note is left over in both piles.
-pub spec fn pairs_same_notes(partners: [Size?], first: [Entry], second: [Entry]) -> Bool {
-  every entry in first {
-    if entry.noted() is some(receipt) {
-      not (is_noted_left_in_first(receipt, partners, first, second)
-        and is_noted_left_in_second(receipt, partners, first, second))
-    }
-  }
-}
-
-pub spec fn is_noted_left_in_first(
-  receipt: NotedReceipt,
-  partners: [Size?],
-  first: [Entry],
-  second: [Entry],
-) -> Bool {
-  any at, entry in first {
-    entry.noted() == receipt
-      and not (partners.get(at) is some(some(other)) and second.get(other)?.noted() == receipt)
-  }
-}
-
-pub spec fn is_noted_left_in_second(
-  receipt: NotedReceipt,
-  partners: [Size?],
-  first: [Entry],
-  second: [Entry],
-) -> Bool {
-  any other, twin in second {
-    twin.noted() == receipt
-      and every at, partner in partners { partner != other or first.get(at)?.noted() != receipt }
-  }
 }
 
 // One pile, with each entry's gap, and whether it may be a double entry.

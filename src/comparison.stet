@@ -1,9 +1,7 @@
 // Accounts for the difference between two tapes, which is the second total less the first.
-import ./alignment {
-  is_left_in_first, is_left_in_second, is_noted_left_in_first, is_noted_left_in_second,
-  is_one_to_one, pairs_equal_amounts, pairs_same_notes,
-}
+import ./alignment
 import ./amount { Amount, Money }
+import ./kinds { Kind, is_left_in_first, is_left_in_second, is_one_to_one, pairs_every_kind }
 import ./piles { Entry, Pile, can_total, is_merged, is_total_of, piles_on }
 import ./tape { Tape }
 
@@ -61,32 +59,26 @@ pub type Section {
   claim @rows.filter(row => row is :rounding(_, _))
     == [:rounding(@first.rounding, @second.rounding)]
 
-  // Wherever two entries for one amount are in their piles, they're never both blamed.
-  claim blames_no_amount_twice(@rows)
+  // Wherever two entries of a kind are in their piles, one of them has a partner of that kind.
+  claim leaves_no_kind_twice(@rows)
 
-  // Nor are two with one amount and one written note both left without such a partner.
-  claim parts_no_noted_receipt(@rows)
-
-spec fn blames_no_amount_twice(rows: [Row]) -> Bool {
-  every row in rows {
-    every other in rows {
-      if row.first() is some(entry)
-          and other.second() is some(twin)
-          and entry.amount == twin.amount {
-        not (row.is_discrepancy() and other.is_discrepancy())
+spec fn leaves_no_kind_twice(rows: [Row]) -> Bool {
+  every kind: Kind {
+    every row in rows {
+      every other in rows {
+        not (row.leaves_in_first(kind) and other.leaves_in_second(kind))
       }
     }
   }
 }
 
-spec fn parts_no_noted_receipt(rows: [Row]) -> Bool {
-  every row in rows {
-    every other in rows {
-      if row.first()?.noted() is some(receipt) and other.second()?.noted() == receipt {
-        row.second()?.noted() == receipt or other.first()?.noted() == receipt
-      }
-    }
-  }
+// Whether the row's first entry is of this kind, and has no partner that is.
+spec fn Row.leaves_in_first(self, kind: Kind) -> Bool {
+  kind.has(@first()) and not kind.has(@second())
+}
+
+spec fn Row.leaves_in_second(self, kind: Kind) -> Bool {
+  kind.has(@second()) and not kind.has(@first())
 }
 
 pub data Comparison { first_total: Amount, second_total: Amount, sections: List<Section> }
@@ -196,11 +188,7 @@ fn make_rows(first: [Entry], second: [Entry], partners: [Size?]) -> List<Row> {
 
   claim every row in result { row is not :rounding(_, _) }
   spec is_valid = is_one_to_one(partners, first.size, second.size)
-  claim if is_valid and pairs_equal_amounts(partners, first, second) {
-    blames_no_amount_twice(result)
-  }
-
-  claim if is_valid and pairs_same_notes(partners, first, second) { parts_no_noted_receipt(result) }
+  claim if is_valid and pairs_every_kind(partners, first, second) { leaves_no_kind_twice(result) }
 
   var rows = List<Row>(), unpaired: List<Entry?> = second.map(entry => some(entry))
   for at, entry in first {
@@ -215,11 +203,7 @@ fn make_rows(first: [Entry], second: [Entry], partners: [Size?]) -> List<Row> {
     }
 
     invariant if is_valid {
-      every row in rows { blames_leftovers(row, partners, first, second) }
-    }
-
-    invariant if is_valid {
-      every row in rows { parts_leftovers(row, partners, first, second) }
+      every row in rows { follows_partners(row, partners, first, second) }
     }
 
     partner = if partners[at] is some(other) { unpaired[other].take() } else { none }
@@ -233,11 +217,7 @@ fn make_rows(first: [Entry], second: [Entry], partners: [Size?]) -> List<Row> {
     }
 
     invariant if is_valid {
-      every row in rows { blames_leftovers(row, partners, first, second) }
-    }
-
-    invariant if is_valid {
-      every row in rows { parts_leftovers(row, partners, first, second) }
+      every row in rows { follows_partners(row, partners, first, second) }
     }
 
     if left is some(entry) { rows.push(:only_second(entry)) }
@@ -246,35 +226,11 @@ fn make_rows(first: [Entry], second: [Entry], partners: [Size?]) -> List<Row> {
   rows
 }
 
-spec fn blames_leftovers(row: Row, partners: [Size?], first: [Entry], second: [Entry]) -> Bool {
-  if row.is_discrepancy() {
-    (if row.first() is some(entry) {
-      is_left_in_first(entry.amount, partners, first, second)
-    } else {
-      true
-    })
-      and (if row.second() is some(twin) {
-        is_left_in_second(twin.amount, partners, first, second)
-      } else {
-        true
-      })
-  } else {
-    true
-  }
-}
-
-spec fn parts_leftovers(row: Row, partners: [Size?], first: [Entry], second: [Entry]) -> Bool {
-  on_first = row.first()?.noted()
-  on_second = row.second()?.noted()
-  if on_first == on_second { return true }
-  if on_first is some(receipt) and not is_noted_left_in_first(receipt, partners, first, second) {
-    return false
-  }
-
-  if on_second is some(receipt) {
-    is_noted_left_in_second(receipt, partners, first, second)
-  } else {
-    true
+// What the row leaves over, the partners left over too.
+spec fn follows_partners(row: Row, partners: [Size?], first: [Entry], second: [Entry]) -> Bool {
+  every kind: Kind {
+    (not row.leaves_in_first(kind) or is_left_in_first(kind, partners, first, second))
+      and (not row.leaves_in_second(kind) or is_left_in_second(kind, partners, first, second))
   }
 }
 

@@ -1,11 +1,11 @@
 // Proves what a settled tape is, from just the two tapes and the picks.
+import ./amount { Amount }
+import ./blaming
 import ./comparison { Section }
 import ./picking { Pick }
 import ./piles { piles_on, times_entered }
 import ./planning { times_on_first }
 import ./settling
-import ./shuffling
-import ./amount { Amount }
 import ./tape { Tape }
 
 // After settling all, the second tape has each amount just as often as the first.
@@ -37,10 +37,13 @@ proof fn rows_have_each_entry(sections: [Section], value: Amount) {
 
   if sections.last() is some(section) {
     rows_have_each_entry(sections[..sections.size - 1], value)
-    shuffling.amounts_are_counted(
-      section.rows.map(row => row.first()),
-      section.first.entries,
-      value,
-    )
+    prove times_on_first(value.units, section.rows)
+        == section.first.seen().entries.count(entry => entry.units == value.units) by {
+      blaming.kinds_are_counted(
+        section.rows.map(row => row.first()),
+        section.first.entries,
+        :amount(value),
+      )
+    }
   }
 }
