@@ -1,9 +1,10 @@
-// Decides which entries of two piles stand for the same receipt. This is guesswork, so nothing that
-// has to add up depends on it.
+// Decides which entries of two piles stand for the same receipt, in the five steps that README.md
+// gives. The first two pair equal amounts, and the rules that blaming.stet proves rest on them. The
+// others only choose among what's left, and the discrepancies add up whatever they choose.
 import ./keys { Calculation }
 import ./kinds { is_one_to_one, pairs_every_kind }
 import ./lineup { Lineup, counts, is_near, places }
-import ./pairing { Matching }
+import ./pairing { Candidates, Matching }
 import ./piles { Entry }
 import ./slips { miskeyed }
 
@@ -14,29 +15,18 @@ pub fn partners(first: [Entry], second: [Entry]) -> List<Size?> {
 
   var matching = Matching(first.size, second.size)
   lined_up = lineup.best(first, second)
+  pair_same_notes(edit matching, lined_up, first, second)
+  pair_equal_amounts(edit matching, lined_up, first, second)
 
-  // Equal amounts come before any guess, so that a shuffled pile shows no discrepancy.
-  if first.any(entry => not entry.note.is_empty()) {
-    matching.pair_equal(
-      lined_up,
-      first.map(entry => entry.noted()),
-      second.map(entry => entry.noted()),
-    )
-  }
-
-  matching.pair_equal(
-    lined_up,
-    first.map(entry => some(entry.amount)),
-    second.map(entry => some(entry.amount)),
-  )
-  if not matching.partners.has(none) or not matching.takers.has(none) { return matching.partners }
+  // The later steps could pair nothing, and on a long pile it takes time to work out their Sides.
+  if matching.has_used_up_a_pile() { return matching.partners }
 
   gaps = lined_up.gaps(first.size, second.size)
   first_side = Side { entries: first, gaps: gaps.first, doubled: doubled(first, second) }
   second_side = Side { entries: second, gaps: gaps.second, doubled: doubled(second, first) }
-  pair_near(edit matching, lined_up, first_side, second_side)
-  pair_same_keys_below_pairs(edit matching, first_side, second_side)
-  guess(edit matching, first_side, second_side)
+  pair_near_amounts(edit matching, lined_up, first_side, second_side)
+  pair_same_calculations(edit matching, first_side, second_side)
+  pair_by_guessing(edit matching, matching.free(), first_side, second_side)
   matching.partners
 }
 
@@ -47,10 +37,52 @@ fn Side.calculation(self, at: Int) -> Calculation? {
   if @entries[at].key is :post(:calculated(calculation), _) { calculation } else { none }
 }
 
-fn pair_near(edit matching: Matching, lined_up: Lineup, first: Side, second: Side) {
+fn Side.is_among(self, at: Int, calculations: Set<Calculation>) -> Bool {
+  @calculation(at) is some(calculation) and calculations.has(calculation)
+}
+
+// Whether each amount equals its neighbor and is in the other pile too.
+fn doubled(entries: [Entry], others: [Entry]) -> List<Bool> {
+  known = Set.of(others.map(entry => entry.amount))
+  List.filled_by(entries.size, at => {
+    value = entries[at].amount
+    (entries.get(at - 1)?.amount == value or entries.get(at + 1)?.amount == value)
+      and known.has(value)
+  })
+}
+
+// Step 1: equal amounts with the same note.
+fn pair_same_notes(edit matching: Matching, lined_up: Lineup, first: [Entry], second: [Entry]) {
+  proved require matching.partners.size == first.size and matching.takers.size == second.size
+
+  // This only saves time, since a pile with no notes has nothing to pair here.
+  if first.all(entry => entry.note.is_empty()) { return }
+  matching.pair_equal(
+    lined_up,
+    first.map(entry => entry.noted()),
+    second.map(entry => entry.noted()),
+  )
+}
+
+// Step 2: other equal amounts. They come before any guess, so that a shuffled pile shows no
+// discrepancy.
+fn pair_equal_amounts(edit matching: Matching, lined_up: Lineup, first: [Entry], second: [Entry]) {
+  proved require matching.partners.size == first.size and matching.takers.size == second.size
+
+  matching.pair_equal(
+    lined_up,
+    first.map(entry => some(entry.amount)),
+    second.map(entry => some(entry.amount)),
+  )
+}
+
+// Step 3: near amounts in the same place.
+fn pair_near_amounts(edit matching: Matching, lined_up: Lineup, first: Side, second: Side) {
   claim matching.extends(old matching)
 
   for (at, other) in same_places(matching, lined_up) {
+    // A spare copy beside its twin is to be reported as a double entry. Pairing it with a near
+    // amount would pass it off as a few cents.
     if first.doubled[at] or second.doubled[other] { continue }
     if is_near(first.entries[at].amount, second.entries[other].amount) {
       matching.pair_if_free(at, other)
@@ -75,25 +107,26 @@ fn same_places(matching: Matching, lined_up: Lineup) -> List<(Size, Size)> {
   found
 }
 
-// Keeps a tax with its own pile's. The entries above two taxes may only be paired by a later guess,
-// so this tries the guesses on a copy. The first try leaves out the taxes themselves, since a wrong
-// pair of them would bring the taxes below it together too.
-fn pair_same_keys_below_pairs(edit matching: Matching, first: Side, second: Side) {
+// Step 4: the same calculation. Those just below a pair go first, which keeps a tax with its own
+// pile's. The entries above two taxes may only be paired later, so this looks ahead on a copy.
+fn pair_same_calculations(edit matching: Matching, first: Side, second: Side) {
   claim matching.extends(old matching)
 
-  for is_first_try in [true, false] {
-    in_both = free_calculations(matching.partners, first)
-      .intersection(free_calculations(matching.takers, second))
-    if in_both.is_empty() { return }
-    var trial = copy matching
-    guess(edit trial, first, second, left_out: if is_first_try { in_both } else { Set() })
-    for at in 1..matching.partners.size {
-      above = matching.partners[at - 1] else trial.partners[at - 1] else continue
-      other = above + 1
-      if other == matching.takers.size or first.calculation(at) is none { continue }
-      if first.calculation(at) == second.calculation(other) { matching.pair_if_free(at, other) }
-    }
-  }
+  in_both = calculations_in_both(matching, first, second)
+  if in_both.is_empty() { return }
+
+  // The first look leaves out the taxes themselves, since a wrong pair of them would bring the
+  // taxes below it together too.
+  pair_below_pairs(edit matching, forecast_without(in_both, matching, first, second), first, second)
+  if calculations_in_both(matching, first, second).is_empty() { return }
+  pair_below_pairs(edit matching, forecast(matching, first, second), first, second)
+  pair_calculations_in_order(edit matching, first, second)
+}
+
+// The calculations that are still free in both piles.
+fn calculations_in_both(matching: Matching, first: Side, second: Side) -> Set<Calculation> {
+  free_calculations(matching.partners, first)
+    .intersection(free_calculations(matching.takers, second))
 }
 
 fn free_calculations(partners: [Size?], side: Side) -> Set<Calculation> {
@@ -105,66 +138,83 @@ fn free_calculations(partners: [Size?], side: Side) -> Set<Calculation> {
   found
 }
 
-// Pairs by the same keys, by slips and by gaps. Entries with a calculation in `left_out` stay free.
-fn guess(edit matching: Matching, first: Side, second: Side, left_out: Set<Calculation> = Set()) {
+// The pairs that there would be if calculations went by their order, and the rest were guessed.
+fn forecast(matching: Matching, first: Side, second: Side) -> Matching {
+  var trial = copy matching
+  pair_calculations_in_order(edit trial, first, second)
+  pair_by_guessing(edit trial, trial.free(), first, second)
+  trial
+}
+
+// The pairs that there would be if these calculations stayed free, and the rest were guessed.
+fn forecast_without(
+  calculations: Set<Calculation>,
+  matching: Matching,
+  first: Side,
+  second: Side,
+) -> Matching {
+  rest = matching.free()
+    .except(at => first.is_among(at, calculations), at => second.is_among(at, calculations))
+  var trial = copy matching
+  pair_by_guessing(edit trial, rest, first, second)
+  trial
+}
+
+// Pairs the same calculation just below two entries that are paired, or are expected to be.
+fn pair_below_pairs(edit matching: Matching, expected: Matching, first: Side, second: Side) {
   claim matching.extends(old matching)
 
-  first_open = open_entries(matching.partners, first, left_out)
-  second_open = open_entries(matching.takers, second, left_out)
-  if first_open.is_empty() or second_open.is_empty() { return }
+  for at in 1..matching.partners.size {
+    above = matching.partners[at - 1] else expected.partners[at - 1] else continue
+    other = above + 1
+    if other == matching.takers.size or first.calculation(at) is none { continue }
+    if first.calculation(at) == second.calculation(other) { matching.pair_if_free(at, other) }
+  }
+}
+
+fn pair_calculations_in_order(edit matching: Matching, first: Side, second: Side) {
   matching.pair_by(
-    first_open,
-    second_open,
+    matching.free(),
     at => if first.calculation(at) is some(calculation) { [calculation] } else { [] },
     at => second.calculation(at),
   )
+}
+
+// Step 5: guesses, the likeliest first.
+fn pair_by_guessing(edit matching: Matching, among: Candidates, first: Side, second: Side) {
+  claim matching.extends(old matching)
+
+  if among.first.is_empty() or among.second.is_empty() { return }
+  pair_slips_in_one_gap(edit matching, among, first, second)
+
+  // The guesses that are left are less likely than a double entry.
+  single = among.except(at => first.doubled[at], at => second.doubled[at])
+  pair_slips_anywhere(edit matching, single, first, second)
+  pair_gaps_of_one_size(edit matching, single, first, second)
+}
+
+fn pair_slips_in_one_gap(edit matching: Matching, among: Candidates, first: Side, second: Side) {
   matching.pair_by(
-    first_open,
-    second_open,
+    among,
     at => miskeyed(first.entries[at].amount).map(other => (first.gaps[at], other)),
     at => (second.gaps[at], second.entries[at].amount),
   )
+}
 
-  // The guesses that are left are less likely than a double entry.
-  first_single = first_open.filter(at => not first.doubled[at])
-  second_single = second_open.filter(at => not second.doubled[at])
-  matching.pair_by(
-    first_single,
-    second_single,
-    at => miskeyed(first.entries[at].amount),
-    at => second.entries[at].amount,
-  )
+fn pair_slips_anywhere(edit matching: Matching, among: Candidates, first: Side, second: Side) {
+  matching.pair_by(among, at => miskeyed(first.entries[at].amount), at => second.entries[at].amount)
+}
 
-  // Gaps of the same size probably hold the same receipts.
+// Gaps of the same size probably hold the same receipts.
+fn pair_gaps_of_one_size(edit matching: Matching, among: Candidates, first: Side, second: Side) {
   first_sizes = counts(first.gaps)
   second_sizes = counts(second.gaps)
   matching.pair_by(
-    first_single,
-    second_single,
+    among,
     at => {
       gap = first.gaps[at]
       if first_sizes.get(gap) == second_sizes.get(gap) { [gap] } else { [] }
     },
     at => second.gaps[at],
   )
-}
-
-fn open_entries(partners: [Size?], side: Side, left_out: Set<Calculation>) -> List<Size> {
-  var found = List<Size>()
-  for at, partner in partners {
-    is_left_out = side.calculation(at) is some(calculation) and left_out.has(calculation)
-    if partner is none and not is_left_out { found.push(at) }
-  }
-
-  found
-}
-
-// Whether each amount equals its neighbor and is in the other pile too.
-fn doubled(entries: [Entry], others: [Entry]) -> List<Bool> {
-  known = Set.of(others.map(entry => entry.amount))
-  List.filled_by(entries.size, at => {
-    value = entries[at].amount
-    (entries.get(at - 1)?.amount == value or entries.get(at + 1)?.amount == value)
-      and known.has(value)
-  })
 }

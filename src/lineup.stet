@@ -80,16 +80,23 @@ fn Tally.meant_amounts(self) -> Map<Amount, Amount> {
   meant
 }
 
-// How many entries line up or are near, and how many of those are equal. If whole piles line up
-// both ways, only their notes can tell the order.
-fn Lineup.closeness(self, first: [Entry], second: [Entry], tally: Tally) -> (Int, Int, Int) {
-  matched = @anchors.size + @near_count(first, second, tally)
-  equal = @anchors.count(((at, other)) => first[at].amount == second[other].amount)
-  if matched < max(first.size, second.size) { return (matched, equal, 0) }
-  noted = @anchors.count(
+// How well two piles line up. Each number only breaks a tie in those above it.
+data Closeness { lined_up_or_near: Int, equal_amounts: Int, same_notes: Int = 0 }
+
+Closeness is Ordered
+
+fn Lineup.closeness(self, first: [Entry], second: [Entry], tally: Tally) -> Closeness {
+  lined_up_or_near = @anchors.size + @near_count(first, second, tally)
+  equal_amounts = @anchors.count(((at, other)) => first[at].amount == second[other].amount)
+  if lined_up_or_near < max(first.size, second.size) {
+    return Closeness { lined_up_or_near, equal_amounts }
+  }
+
+  // If whole piles line up both ways, only their notes can tell the order.
+  same_notes = @anchors.count(
     ((at, other)) => first[at].noted() is some(receipt) and second[other].noted() == receipt
   )
-  (matched, equal, noted)
+  Closeness { lined_up_or_near, equal_amounts, same_notes }
 }
 
 // Leaves out the amounts that will all find an equal partner.

@@ -15,6 +15,10 @@ pub fn Matching.new(first_size: Size, second_size: Size) -> Matching {
   Matching { partners: List.filled(first_size, none), takers: List.filled(second_size, none) }
 }
 
+pub fn Matching.has_used_up_a_pile(self) -> Bool {
+  not @partners.has(none) or not @takers.has(none)
+}
+
 // No pair has been undone.
 pub spec fn Matching.extends(self, earlier: Matching) -> Bool {
   @partners.size == earlier.partners.size
@@ -101,26 +105,52 @@ pub fn Matching.pair_equal<Label: Key + Copy>(
   }
 }
 
+// The entries of each pile that may be paired, in their order.
+pub data Candidates { first: List<Size>, second: List<Size> }
+
+pub fn Matching.free(self) -> Candidates {
+  Candidates { first: free_indexes(@partners), second: free_indexes(@takers) }
+}
+
+fn free_indexes(partners: [Size?]) -> List<Size> {
+  var found = List<Size>()
+  for at, partner in partners {
+    if partner is none { found.push(at) }
+  }
+
+  found
+}
+
+pub fn Candidates.except(
+  self,
+  in_first: fn(Size) -> Bool,
+  in_second: fn(Size) -> Bool,
+) -> Candidates {
+  Candidates {
+    first: @first.filter(at => not in_first(at)),
+    second: @second.filter(at => not in_second(at)),
+  }
+}
+
 // Of these entries, pairs each free first one with the earliest free second one that has a label
 // that it wants.
 pub fn Matching.pair_by<Label: Key + Copy>(
   edit self,
-  first: [Size],
-  second: [Size],
+  among: Candidates,
   wanted: fn(Size) -> List<Label>,
   label_of: fn(Size) -> Label?,
 ) {
   claim @extends(old self)
 
   var free = Map<Label, List<Size>>()
-  for other in reverse second {
+  for other in reverse among.second {
     if @takers[other] is none and label_of(other) is some(label) {
       free.get_or_insert(label, []).push(other)
     }
   }
 
   if free.is_empty() { return }
-  for at in first {
+  for at in among.first {
     invariant @extends(old self)
 
     if @partners[at] is not none { continue }
