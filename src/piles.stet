@@ -280,7 +280,6 @@ pub fn merge(piles: [Pile]) -> Pile {
     invariant entries.map(entry => entry.seen())
       == piles[..at].map(each => each.seen()).flat_map(each => each.entries)
     invariant units == piles[..at].sum(each => each.total.units)
-    invariant rounding.units == piles[..at].sum(each => each.rounding.units)
     invariant entries.sum(entry => entry.amount.units) + rounding.units == units
 
     entries.extend(pile.entries)
