@@ -5,8 +5,8 @@
    switch then in force.
 2. No digit is silently dropped. What doesn't fit is refused, and what's rounded says so.
 3. Every key that I give is run, or the command is refused.
-4. A refused command changes no tape and leaves no file behind. A crash or a second run at the same
-   time never loses or garbles my tape.
+4. A refused command leaves my tape as it was, and a refused `add` leaves no file behind. A crash or a
+   second run at the same time never loses or garbles my tape.
 5. My tape is corrected or settled whole or not at all, and is then just what I'd have got by keying it
    that way the first time.
 6. A correction that gives only notes changes no figure on my tape.
@@ -29,8 +29,8 @@
 - `D0` to `D6` need a space before an amount, so `D05+` is refused.
 - Commas in an amount have to mark thousands, so `12,50` is refused. Keys may be in either case.
 - A line, and so a note, ends at LF, CR, CR LF or any other of Unicode's line ends.
-- `--` also ends the options between FILE and LINE, where no keys go. `run` has no file name, so it
-  refuses any `--`.
+- `--` ends the options only where no keys go: before FILE, as in `tape add -- -march 1+`, or between
+  FILE and LINE. Keys after it may look like options. `run` has no file name, so it refuses any `--`.
 - A line has one operation. A longer calculation goes on from the figure above: `2x3= x4+`.
 
 ### The machine
@@ -45,7 +45,8 @@
 - `add` prints only the new lines, and a correction only the lines from its own onward. A tape with
   entries after its last total ends with their unrounded sum.
 - `add` refuses a name that reads as keys before it reads any keys. The whole name has to read so:
-  `10/3+` is refused even if there's a folder called `10`, and `12.34` is a name.
+  `10/3+` is refused even if there's a folder called `10`, and `12.34` is a name. Once a tape has been
+  started with `./`, it opens by either name.
 - A correction is refused if any line of the corrected tape can't be run.
 - The note that a corrected line keeps goes to the first of the new keys, even if that's a switch.
 - A correction of only notes is the line's own key followed by those notes. So the first replaces the
@@ -53,20 +54,25 @@
 - LINE is a line of the printed tape. Saving rewrites a hand-edited file to match, with one keystroke
   to a line and no blank lines. The file keeps no earlier versions.
 - If saving fails, the error says that the tape may have changed, since a disk can fail after the new
-  file is in place. Every other error with exit code 2 is a refusal, under rule 4.
+  file is in place.
 
 ### Comparing
 - Any tape can be compared. Its entries are the figures marked + or -, however they were worked out,
   except for carries. Subtotals and results marked = aren't compared.
+- A carry is only a `+` with no amount, when the last figure printed above it is a T's. Notes, switches
+  and MC may come between. It's in no row, its pile runs on, and its total's rounding is part of the
+  pile's. A second `+`, `S +`, `T -`, `MR +`, `T M+ +`, a calculation on the total or keying it again is
+  an entry. `T T +` carries only the second total, which is zero.
 - Each total that isn't carried ends a pile, and entries after the last one are a pile that's totaled
   as if T were pressed. A total with no entries above it isn't a pile, even if it's carried. The
   tape's total is the sum of its piles' totals.
-- `M+`, `M-`, `S` and a second `T` print a figure, so the `+` in `T M+ +` is an entry, and the one in
-  `T T +` carries only the second total, which is zero.
 - `compare` lists the rounding of a total even if it's the same on both tapes, when it's no
   discrepancy. A pile has one such row, so there's none if its totals' roundings cancel out.
-- Amounts under 0.10 apart are looked for in the order that the piles seem to be in, and then in the
-  opposite one.
+- To pair two entries, a note has to be on each one's own line, and just the same, so `#bus` isn't
+  `#Bus`. It never pairs unequal amounts.
+- "The same place" is equally far along two stretches of the same length: the whole piles, or what lies
+  between entries that agree. Amounts under 0.10 apart are looked for in the order that the piles seem
+  to be in, and then in the opposite one.
 - An entry is "just below" the one before it in its pile, even if subtotals, notes or switches come
   between.
 
@@ -83,13 +89,15 @@
   `3x4.52+` are "different amounts".
 
 ### `--min`
-- `--min` takes the next argument, whatever it is. One that isn't an amount, or that the machine can't
-  hold, is refused before either tape is read.
+- `--min` takes the next argument, whatever it is. One that isn't an amount as it's keyed, with no sign,
+  or that the machine can't hold, is refused before either tape is read.
 - An entry for zero that's on only one tape is small under any `--min` but 0. Entries that agree are
   never counted as small.
-- The row for the sum of the small discrepancies is just above `Total`, and covers all the piles. It
-  has only a B - A, which is printed in full even if it's more than the machine holds. It isn't counted
-  as a discrepancy, and `--all` has no such row.
+- The row for the sum of the small discrepancies is just above `Total`, and covers all the piles, though
+  each `Pile` row includes its own. It has only a B - A, which is printed in full even if it's more than
+  the machine holds, and it isn't counted as a discrepancy. `--all` lists the small ones in its place.
+  Either way, the report ends by counting any that there are.
+- `--min` changes no pairing. `settle` has no `--min`, and its `all` picks the small discrepancies too.
 
 ### Settling
 - `settle` refuses a pick that names no discrepancy even beside `all`, and lists each such pick as it
@@ -100,10 +108,14 @@
 - While B's next line to print a figure uses the figure above, that place moves to just below that
   line. This goes by B as it was compared, even if the line is about to be removed or rewritten. So if
   7 goes in below the 20 of `20+ 5+ M+` while the 5 is removed, B becomes `20+ 7+ M+`, and M+ takes the 7.
-- The figure above the last `+` of `5+ M+ +`, `5+ S +` or `5+ T + +` isn't an entry's. So `settle`
-  reruns that `+`, and refuses if it agreed with A and would change.
-- A bare `+` or `-` that `settle` rewrites gets `-` if its amount is negative, else `+`, and is printed
-  with neither "(was ...)" nor "(from ...)". It's rewritten too if no figure is left above it.
+- Where the amounts differ, B's line stays if it has come right by itself, as a percentage may.
+  Otherwise it's replaced. A new line gets A's keys if they make A's amount in that place, and otherwise
+  the plain amount. It takes A's note, unless it replaces a line that has one.
+- A bare `+` or `-` that repeated an entry keeps its amount unless it's picked. If the figure above
+  changes or goes, it's rewritten as that amount, with `-` if that's negative, else `+`, and is printed
+  with neither "(was ...)" nor "(from ...)". It's rewritten too if it would become a carry.
+- Every other line keeps its keys, and is rerun. That includes the last `+` of `5+ M+ +`, `5+ S +` or
+  `5+ T + +`, since the figure above it isn't an entry's.
 - If B can't be settled, the error names the first line that would jam or change, by B's old number,
   or as "the entry from A5" if it's being put in.
 - `settle` takes its turn at B and only reads A. If B is changed while it runs, the changed B is

@@ -1,31 +1,78 @@
 # tape
 
-A decimal adding machine for the terminal. It keeps its tape in a file, reruns the tape after a
-correction, compares two tapes to find why their totals differ, and settles the discrepancies.
+`tape` is a decimal adding machine for the terminal. It's for a bookkeeper who adds a pile of receipts
+twice and needs to know why the totals differ. It keeps each tape in a file, lists the discrepancies
+between two tapes, and reruns a tape when you put it right.
 
 Build it with `stet release -o out/tape`, and put out/ on your PATH.
 
-## Adding
-As on a desk machine, the key comes after the amount. Keys are taken from the command line, or from
-standard input if there are none (end with Ctrl-D).
+## An example
+In an empty folder, add a pile twice. As on a desk machine, the key comes after the amount.
 
 ```
-$ tape run 3x4.25+ 19.99+ 2.50- S 8.25%+ T
-1  12.75  +  3 x 4.25
-2  19.99  +
-3   2.50  -
-4  30.24  S  subtotal of 3 items
-5   2.49  +  8.25% of 30.24, rounded from 2.4948
-6  32.73  T  total of 4 items
-$ tape add first 12.34+ 45+ '#taxi' 8.20+ 19.95+ 7.50+ 61.07+ T
+$ tape add first 12.34+ 45+ '#taxi' 8.20+ 19.95+ 7.50+ T
+1  12.34  +
+2  45.00  +  # taxi
+3   8.20  +
+4  19.95  +
+5   7.50  +
+6  92.99  T  total of 5 items
+$ tape add second 12.34+ 54+ 8.20+ 8.20+ 19.95+ T
 1   12.34  +
-2   45.00  +  # taxi
+2   54.00  +
 3    8.20  +
-4   19.95  +
-5    7.50  +
-6   61.07  +
-7  154.06  T  total of 6 items
+4    8.20  +
+5   19.95  +
+6  102.69  T  total of 5 items
 ```
+
+The totals differ, so compare the tapes.
+
+```
+$ tape compare first second
+A: first
+B: second
+
+ Line   A     Line    B     B - A
+    2  45.00     2   54.00     +9.00  swapped digits # taxi
+                 4    8.20     +8.20  double entry on B, with line 3
+    5   7.50                   -7.50  omitted from B
+Total  92.99        102.69     +9.70
+
+3 discrepancies, for a difference of +9.70.
+```
+
+A cause is only a likely one, so check the receipts. Here the first tape was right. Correct one line of
+the second by hand, and let `settle` do the rest.
+
+```
+$ tape correct second 2 45+
+Line 2 was: 54.00 +
+2  45.00  +
+3   8.20  +
+4   8.20  +
+5  19.95  +
+6  93.69  T  total of 5 items (was 102.69)
+$ tape settle first second all
+Line 4 was: 8.20 +
+4  19.95  +
+5   7.50  +  (from A5)
+6  92.99  T  total of 5 items (was 93.69)
+The tapes agree.
+```
+
+## Adding and correcting
+| Command | What it does |
+|-|-|
+| `tape add FILE KEYS` | Start a tape, or go on with one |
+| `tape run KEYS` | Print a tape without keeping it |
+| `tape show FILE` | Print a tape |
+| `tape correct FILE LINE KEYS` | Key a line again, or label it with just a note, and rerun the rest |
+| `tape insert FILE LINE KEYS` | Put keys above a line, and rerun the rest |
+| `tape remove FILE LINE` | Take a line out, and rerun the rest |
+
+If you give no keys, they're read from standard input until you press Ctrl-D. A tape's file is plain
+text with one keystroke to a line, and you may edit it.
 
 | Keys | What they do |
 |-|-|
@@ -39,146 +86,76 @@ $ tape add first 12.34+ 45+ '#taxi' 8.20+ 19.95+ 7.50+ 61.07+ T
 | `D0` to `D6` | Round to that many decimals. The default is `D2` |
 | `'#taxi'` | A note, to the end of the line or argument. Quote it, or the shell drops it and what follows |
 
-The machine holds 12 digits before the point and 6 after. Anything that overflows is refused, and
-the tape's file is left as it was. `tape show FILE` prints a tape. The file is plain text with one
-keystroke to a line, and you may edit it.
+## Comparing
+`tape compare A B` takes a pile's receipts in any order. Tapes with the same number of piles are
+compared pile by pile, unless you give `--whole`. `--all` shows the entries that agree too.
 
-`add` won't start a tape whose name reads as keys or a note, such as `12.34+` or `T`, since the file
-name has probably been forgotten. To start one, put `./` before the name. Once it exists, it opens
-by either name. A name that's only nearly keys, such as `12,50+`, is taken for a name.
+`--min 0.05` leaves out each discrepancy of less than 0.05 either way, except for rounding. Unless these
+small ones cancel out, one row gives their sum, so that the B - A column still adds up.
 
-Standard input is read to its end before any key is run. So at a terminal, one typo refuses the whole
-pile at Ctrl-D. Key a long pile in several `add`s, or in a file.
+To carry a page's total forward, key `T +`. For `compare`, `12.34+ 45+ T + 8.20+ T` is one pile of
+three receipts.
 
-An argument that's just `--` is refused where keys go. To press `-` twice, write `- -`. Before a file
-name, `--` ends the options, as in `tape add -- -march 1+`.
+Entries are paired in five steps, each of which takes only what the steps above it have left.
 
-## Comparing and correcting
-```
-$ echo '12.34+ 54+ 8.20+ 8.20+ 199.50+ 61.07+ T' | tape add second > /dev/null
-$ tape compare first second
-A: first
-B: second
-
- Line    A     Line    B     B - A
-    2   45.00     2   54.00     +9.00  swapped digits # taxi
-                  4    8.20     +8.20  double entry on B, with line 3
-    4   19.95     5  199.50   +179.55  decimal point slipped 1 place
-    5    7.50                   -7.50  omitted from B
-Total  154.06        343.31   +189.25
-
-4 discrepancies, for a difference of +189.25.
-$ tape correct second 2 45+
-Line 2 was: 54.00 +
-2   45.00  +
-3    8.20  +
-4    8.20  +
-5  199.50  +
-6   61.07  +
-7  334.31  T  total of 6 items (was 343.31)
-```
-
-`tape insert FILE LINE KEYS` and `tape remove FILE LINE` rerun the tape in the same way. To label a line,
-correct it with just a note, as in `tape correct second 2 '#taxi'`. The line keeps its key.
-An entry that's inserted between a total and its carry gets no warning, though the `+` then repeats it.
-
-The receipts in a pile may be in any order. Tapes with the same number of piles are compared pile by
-pile, unless you give `--whole`. `--all` shows the entries that agree too. A cause is a likely one,
-and only the receipts can say which tape is right. Piles go by their order, so give `--whole` if they
-were added in another. Memory isn't compared, so `5M+ 7M+ T` agrees with `5M+ 70M+ T`.
-
-`--min AMOUNT` leaves out the small change: each discrepancy whose B - A, without its sign, is less than
-AMOUNT. Write it as you'd key it, with no sign. A rounding row is never left out. Unless the small ones
-cancel out, one row gives their sum, so that the B - A column still adds up to the `Total` row.
-
-```
-$ tape add third 12.35+ 54+ 8.20+ 19.97+ 7.50+ 61.07+ T > /dev/null
-$ tape compare first third --min 0.05
-A: first
-B: third
-
- Line    A     Line    B     B - A
-    2   45.00     2   54.00     +9.00  swapped digits # taxi
-                                +0.03  sum of the discrepancies under 0.05
-Total  154.06        163.09     +9.03
-
-3 discrepancies, for a difference of +9.03.
-2 are under 0.05.
-```
-
-The `Pile` and `Total` rows, the count and the exit code still include the small ones. With `--all`
-they're listed too, and `--min` just counts them. `settle` has no `--min`, and its `all` picks them.
-
-To carry a page's total forward, key `T +`, as in `12.34+ 45+ T + 8.20+ T`. For `compare`, that's one
-pile of three receipts, with a total of 65.54. The carry is in no row, and the pile runs on to the
-first total that isn't carried. Any rounding of the carried totals is part of the pile's.
-
-A carry is only a `+` with no amount, when the last figure printed above it is a T's. Notes, switches
-and MC may come between. A total that's brought forward any other way is an entry, and so counts
-again: a second `+`, `S +`, `T -`, `MR +`, a calculation on the total, or keying it again by hand.
-So a grand total through memory, as in `12+ T M+ 45+ T M+ MR + T`, doubles the total and any difference.
-
-### Which entries are paired
-Each step pairs only what the steps above it have left, and `--min` has no effect on any.
-
-1. **Equal amounts with the same note,** wherever they are in the pile. The note has to be on the
-   entry's own line, and just the same, so `#bus` isn't `#Bus`. It never pairs unequal amounts.
-2. **Other equal amounts,** by their order. A differing note alone is no discrepancy.
-3. **Amounts under 0.10 apart in the same place,** in the same or the opposite order, whatever slip
-   another amount might fit. The same place is equally far along two stretches of the same length: the
-   whole piles, or what lies between entries that agree. So a receipt that's a cent out can still be two
-   large rows if it has moved, if its stretch has an omission, or if step 2 paired it with another
-   receipt's amount. Beside an equal receipt, as in `7.50+ 7.50+` and `7.50+ 7.51+`, it's a double entry
-   and an omission.
-4. **The same calculation,** such as `8%+`, whatever it came to. Two that are just below entries that
-   are paired with each other come first, so a tax goes with its own pile's. The rest go by their order.
-   A tax can still go with another pile's if the entry above it has no partner or several likely ones, or
-   if an earlier step paired the two taxes as equal or near.
-5. **Guesses:** amounts that are one slip apart, and then any that fill stretches of the same length.
-   Two different receipts, such as 112.34 and 112.43, may so be listed as one small discrepancy, which
-   `--min` leaves out. `settle` acts on the same guesses.
+1. **Equal amounts with the same note** are paired, wherever they are in the pile.
+2. **Other equal amounts** are paired by their order. A differing note alone is no discrepancy.
+3. **Amounts under 0.10 apart in the same place** are paired, in the same or the opposite order.
+4. **The same calculation,** such as `8%+`, is paired whatever it came to. Two that are just below a pair
+   come first, so a tax goes with its own pile's. The rest go by their order.
+5. **Guesses** pair amounts that are one slip apart, and then any that fill stretches of the same length.
 
 ## Settling
-`tape settle A B PICKS...` makes B follow A in the discrepancies that you pick, in one save. Pick one by
-either of its lines in the report, as in `A5` or `b4`, or say `all` for every one but rounding. Give
-`--whole` if you compared with it. A is never changed, so where B was right, settle the other way round.
-Compare again first, since settling moves B's line numbers. **Don't settle two tapes both ways at once:**
-let one run finish first, or a discrepancy may just change sides while both runs say that it's gone.
+`tape settle A B PICKS` makes B follow A in the discrepancies that you pick, by removing, putting in or
+replacing entries. Pick one by either of its lines in the report, as in `A5` or `b4`, or say `all` for
+every one but rounding. Give `--whole` if you compared with it.
 
-```
-$ tape settle first second B4 B5 A5
-Line 4 was: 8.20 +
-Line 5 was: 199.50 +
-4   19.95  +  (from A4)
-5    7.50  +  (from A5)
-6   61.07  +
-7  154.06  T  total of 6 items (was 334.31)
-The tapes agree.
-```
+A is never changed, so where B was right, settle the other way round. Compare again first, since
+settling moves B's line numbers.
 
-- An entry that's only on B is removed.
-- One that's only on A is put in, with its note. **Its place is a guess,** usually just below the
-  receipt that it follows on A, so check any subtotal that matters to you. It brings no T, so if the
-  tapes have different numbers of piles, it may go into the pile before its own.
-- Where the amounts differ, B's line stays if it has come right by itself, as a percentage may.
-  Otherwise it's replaced, and keeps its note, or takes A's if it has none. The note stays even if it
-  names another receipt.
-- A new line gets A's keys if they make A's amount in that place, and otherwise the plain amount.
-- A bare `+` or `-` that repeated an entry keeps its amount unless you pick it, and is rewritten as
-  that amount if need be. Every other line keeps its keys, and is rerun. So an `x2+` or `M+` whose entry
-  is removed uses the figure above that.
-
-Nothing is saved if a pick names no discrepancy, if an entry that agreed with A would change its
-amount, or if the tapes can't be run or compared, before or after. If the entry is a percentage,
-`correct` it to its plain amount, and settle again.
+Nothing is saved if a pick names no discrepancy, if the tapes can't be run or compared, before or after,
+or if an entry that agreed with A would change its amount. If that entry is a percentage, `correct` it
+to its plain amount, and settle again.
 
 ## Exit codes
 The exit code is 0 for success, 1 if `compare` found a discrepancy, 2 for an error, and 3 if the
 work was done but couldn't be printed. If the output's reader goes away, as `head` does, it's 141.
 
+## Limits
+Keying:
+- The machine holds 12 digits before the point and 6 after. Anything that overflows is refused.
+- An argument of keys that looks like an option, such as `-S`, `'-- T'` or just `--`, is refused. Put a
+  space after each `-`, as in `- S`, `- - T` or `- -`.
+- `add` won't start a tape whose name reads as keys or a note, such as `T`, unless you put `./` before
+  it. But if you forget the name, a typo such as `12,50+` is taken for one.
+- Standard input is read to its end before any key is run, so one typo refuses the whole pile. Key a long
+  pile in several `add`s, or in a file.
+- An entry that's inserted between a total and its carry gets no warning, though the `+` then repeats it.
+
+Comparing:
+- Piles go by their order, so give `--whole` if they were added in another.
+- Memory isn't compared, so `5M+ 7M+ T` agrees with `5M+ 70M+ T`.
+- A total that's brought forward without `T +` counts again. So a grand total through memory, as in
+  `12+ T M+ 45+ T M+ MR + T`, doubles the total and any difference.
+- A receipt that's a cent out can be two large rows if it has moved, if its stretch of the pile has an
+  omission, or if it equals another receipt's amount. Beside an equal receipt, as in `7.50+ 7.50+` and
+  `7.50+ 7.51+`, it's a double entry and an omission.
+- A tax can go with another pile's if the entry above it has no partner or several likely ones, or if
+  the two taxes were paired as equal or near.
+- Two different receipts, such as 112.34 and 112.43, may be guessed to be one small discrepancy, which
+  `--min` leaves out. `settle` acts on the same guesses.
+
+Settling:
+- The place of an entry that's put in is a guess, so check any subtotal that matters. It brings no T, so
+  if the tapes have different numbers of piles, it may go into the pile before its own.
+- A replaced line keeps its note, even if that names another receipt.
+- An `x2+` or `M+` whose entry is removed uses the figure above that.
+- Don't settle two tapes both ways at once, or a discrepancy may just change sides while both runs say
+  that it's gone.
+
 ## What's proved
 The proofs start from keystrokes that have been read, and stop at the figures and rows that are to
-be printed. They're about runs that end without a panic. Reading a tape's file is only tested.
+be printed. They're about runs that end without a panic.
 
 Adding:
 - Every subtotal and total equals the entries above it, back to the last total, under the rounding
@@ -205,7 +182,7 @@ Comparing:
   it. So a carry never counts a receipt twice.
 - The discrepancies add up to exactly the difference in the totals, for each pile and for the whole.
   So tapes with different totals always have one.
-- Choosing the rows for `--min` leaves out just the discrepancies under AMOUNT, and never a rounding
+- Without `--all`, `--min` leaves out just the discrepancies under its amount, and never a rounding
   row. The chosen rows, with the sum of the small ones, still add up to the difference.
 - The count of discrepancies is zero just when there are none, even if they cancel out.
 - An amount that's in both piles equally often is in no discrepancy. So a pile's amounts in another
@@ -226,41 +203,27 @@ Settling, when it isn't refused:
   That nothing changes if A and B are one file is only tested.
 
 ## What's checked on every run
-- That no entry is paired twice. If one is, `compare` stops with a panic. The proofs about shuffled
-  piles and notes rest on this check.
-- That settling changes no entry that agreed, or else it's refused, and that it turns no carry into an
-  entry, or else it stops with a panic and saves nothing. The first two proofs about settling rest on
-  these checks.
+`compare` stops with a panic if an entry is paired twice. The proofs about shuffled piles and notes rest
+on this check.
+
+`settle` is refused if it would change an entry that agreed, and panics without saving if it would turn
+a carry into an entry. The first two proofs about settling rest on these checks.
 
 ## What's only tested
-On generated inputs, as well as examples:
-- Reading keys and writing the file, and that a sign before an amount is refused.
-- That the printed B - A column adds up to the printed difference, that with `--all` A and B add up
-  to their totals, and that each printed entry is the one on its tape.
-- That `--min` takes just the small rows out of the printed report, and none with `--all`, that it
-  prints their count and any sum, and that it changes no total and no count of discrepancies.
-- That a printed figure is exact, or says what it was rounded from.
-- That after any corrections, the file and the printed tape are what keying it right would give, and
-  that a refused one leaves the file alone.
-- That a correction of only notes prints and saves what the line's key and those notes would.
-- That `add` refuses keys or a note in place of a new tape's name, and that a refused `add` leaves no
-  file.
-- Recognizing swapped digits and slipped points, and that one slip in a pile that's in the same or
-  the opposite order is one discrepancy, however many receipts are equal.
-- That every key on the command line is run, or the command is refused.
-- That receipts a few cents out are paired by their place, and that a tax goes with its own pile's.
-- That of a receipt with a note that one pile has more often, only the extra ones can be blamed.
-- That `settle` does what a slow model of its rules does: where an entry goes, the order of the lines,
-  their keys and notes, that a bare + or - keeps its amount, which lines are printed and marked, and
-  that it's refused just when a line would jam or an entry that agreed would change.
+These are tested on generated inputs, as well as on examples:
+- Keys and files are read and written correctly, and every key on the command line is run or refused.
+- A printed figure is exact or says what it was rounded from, and a printed report adds up, with or
+  without `--min`.
+- After any corrections, the file and the printed tape are what keying it right would give. A refused
+  correction leaves the file alone, and a refused `add` leaves no file.
+- Slips are recognized, near amounts and taxes are paired as described above, and only the extra copies
+  of a noted receipt can be blamed.
+- `settle` places, keys, prints and refuses what a slow model of its rules does.
 
-On examples:
-- That a pick that names no discrepancy is refused, and that `settle` leaves B's file byte for byte if
-  there's nothing to change.
-- That after `all`, B has A's amounts even if A comes through a pipe and B is edited meanwhile.
-- That `--min` takes only an amount, and changes no exit code.
-- That each command passes its own files and options to the proved code.
-- The other annotations, such as "(was 55.00)", the exit codes, which other unequal amounts are put
-  side by side, and the causes that are named.
-- That a crash, a failing disk or two commands at once leave a whole tape and lose no saved entry.
-- That exit code 2 leaves the tape as it was, unless the error says that it may have changed.
+These are tested only on examples:
+- Each command passes its own files and options to the proved code, refuses a bad pick or `--min`, and
+  gives the right exit code.
+- The other annotations, pairs and causes are right.
+- `settle` leaves B's file byte for byte if there's nothing to change, and works when A is a pipe.
+- A crash, a failing disk or two commands at once leave a whole tape and lose no saved entry. Exit code 2
+  leaves the tape as it was, unless the error says that it may have changed.
